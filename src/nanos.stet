@@ -1,0 +1,50 @@
+// Times, which are written in milliseconds and kept as whole nanoseconds, so that sums are exact.
+
+// A time that was worked out. It may be negative, and a sum of them may not fit in an Int.
+pub type Nanos = i128
+
+// A time that was measured.
+pub type Elapsed = Int where it >= 0
+
+type Milliseconds = Decimal(6)
+
+const per_millisecond = 1_000_000
+pub const per_microsecond = 1_000
+
+// Reads a number of milliseconds. Returns none if it would have to be rounded.
+pub fn read(text: Str) -> Elapsed? {
+  milliseconds = try Milliseconds.read(text)
+  Elapsed.of(milliseconds.units)
+}
+
+expect read("12.5") == 12_500_000 and read("0") == 0 and read("0.000001") == 1
+expect read(each("", "-1", "1ms", "1,5", "nan", "0.0000001", "1e30")) is none
+
+// How many decimal places of a millisecond to show.
+pub type Precision = microseconds | nanoseconds
+
+// Returns the shorter precision if that shows all of the times exactly.
+pub fn precision_for(times: [Nanos]) -> Precision {
+  if times.all(time => time % per_microsecond == 0) { :microseconds } else { :nanoseconds }
+}
+
+expect precision_for([0, -2_000]) == :microseconds and precision_for([0, -2_001]) == :nanoseconds
+
+pub fn show(time: Nanos, precision: Precision) -> Text {
+  sign = if time < 0 { "-" } else { "" }
+  whole = (time.abs() / per_millisecond).text().with_commas()
+  rest = Int(time.abs() % per_millisecond)
+  fraction = match precision {
+    :microseconds => (rest / per_microsecond).zero_pad(3)
+    :nanoseconds => rest.zero_pad(6)
+  }
+
+  "{sign}{whole}.{fraction}"
+}
+
+expect show(1_234_050_000, :microseconds) == "1,234.050"
+expect show(-50, :nanoseconds) == "-0.000050"
+
+test "a time that's shown reads back the same" (time: Elapsed) {
+  expect read(show(time, precision_for([time])).replace(",", "")) == time
+}
