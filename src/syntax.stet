@@ -1,0 +1,74 @@
+// Reads one line of a plan, without looking at the lines around it.
+import ./nanos { Elapsed }
+import ./operator { Loops, Operator }
+import ./problem { Problem }
+
+const spaces_per_level = 2
+
+pub data Line { depth: Size, operator: Operator }
+
+// Returns none for a blank line or a comment.
+pub fn read_line(bytes: [u8], number: Int) -> Line? {
+  text = bytes.utf8() else fail Problem.not_utf8
+  content = text[indentation_size(text)..]
+  if content.is_empty() or content.starts_with("#") { return none }
+
+  depth = depth_of(bytes[..text.size - content.size])
+  Line { depth, operator: read_operator(content.words().list(), number) }
+}
+
+// Counts every kind of blank, so that a pasted no-break space can't pass for part of a name.
+fn indentation_size(text: Str) -> Size {
+  var size = 0
+  for char in text.chars {
+    if not char.is_space() { break }
+    size += char.utf8_size()
+  }
+
+  size
+}
+
+fn depth_of(indentation: [u8]) -> Size {
+  claim succeeds == (indentation.size % 2 == 0 and every byte in indentation { byte == ' ' })
+  claim if succeeds { 2 * result == indentation.size }
+
+  if indentation.any(byte => byte != ' ') { fail Problem.not_spaces }
+  if indentation.size % spaces_per_level != 0 { fail Problem.odd_indent }
+  indentation.size / spaces_per_level
+}
+
+// Reads `NAME [on TABLE] loops=COUNT time=MILLISECONDS`. A name or a table may be several words.
+fn read_operator(words: [Str], line: Int) -> Operator {
+  title = words[..words.find_where(word => word.has('=')) else words.size]
+  name = title[..title.find("on") else title.size]
+  if name.is_empty() { fail Problem.no_name }
+  if title.size == name.size + 1 { fail Problem.no_table }
+  table: Text? = if name.size < title.size { title[name.size + 1..].join(" ") } else { none }
+
+  fields = read_fields(words[title.size..])
+  loops = fields.loops else fail Problem.no_loops
+  per_loop = fields.time else fail Problem.no_time
+  if per_loop.checked_mul(loops) is none { fail Problem.total_too_long }
+  Operator { line, name: name.join(" "), table, loops, per_loop }
+}
+
+type Fields { loops: Loops? = none, time: Elapsed? = none }
+
+fn read_fields(words: [Str]) -> Fields {
+  var fields = Fields {}
+  for word in words {
+    match word.cut('=') {
+      ("loops", some(value)) => {
+        if fields.loops is not none { fail Problem.repeated_field }
+        fields.loops = value.parse_digits(10) else fail Problem.bad_loops
+      }
+      ("time", some(value)) => {
+        if fields.time is not none { fail Problem.repeated_field }
+        fields.time = nanos.read(value) else fail Problem.bad_time
+      }
+      else => fail Problem.unknown_field
+    }
+  }
+
+  fields
+}

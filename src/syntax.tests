@@ -1,0 +1,46 @@
+import ./operator { Operator }
+import ./problem { Problem }
+
+fn problem_in(line: [u8]) -> Problem? {
+  _ = read_line(line, 1) catch problem { return problem }
+  none
+}
+
+test "a line has a depth, a name, a table, loops and a time" {
+  scan = Operator { line: 7, name: "Seq Scan", table: "orders o", loops: 3, per_loop: 1_500_000 }
+  expect read_line("    Seq  Scan on orders o loops=3 time=1.5 ", 7)
+    == Line { depth: 2, operator: scan }
+  expect scan.total() == 4_500_000 and scan.title() == "Seq Scan on orders o"
+}
+
+test "the table is optional, and the fields come in either order" {
+  sort = Operator { line: 1, name: "Sort", table: none, loops: 0, per_loop: 0 }
+  expect read_line("Sort time=0 loops=0", 1) == Line { depth: 0, operator: sort }
+}
+
+expect read_line(each("", " \t ", "# a comment", "   # at any depth"), 1) is none
+
+test "indentation is pairs of spaces" {
+  expect problem_in(each(" ", "   ") + "Sort loops=1 time=1") == :odd_indent
+  expect problem_in(each("\t", "  \t\t", "\u{a0}", "  \u{2003} ") + "Sort loops=1 time=1")
+    == :not_spaces
+}
+
+test "a malformed operator is refused" {
+  expect problem_in([0xff]) == :not_utf8
+  expect problem_in("loops=1 time=1") == :no_name
+  expect problem_in("on orders loops=1 time=1") == :no_name
+  expect problem_in("Scan on loops=1 time=1") == :no_table
+  expect problem_in("Sort time=1") == :no_loops
+  expect problem_in("Sort loops=1") == :no_time
+  expect problem_in("Sort loops=1 time=1 rows=5") == :unknown_field
+  expect problem_in("Sort loops=1 time=1 ms") == :unknown_field
+  expect problem_in("Sort loops=1 time=1 loops=1") == :repeated_field
+  expect problem_in("Sort loops=1 time=1 time=1") == :repeated_field
+  expect problem_in("Sort loops=-1 time=1") == :bad_loops
+  expect problem_in("Sort loops=1.5 time=1") == :bad_loops
+  expect problem_in("Sort loops=9223372036854775808 time=0") == :bad_loops
+  expect problem_in("Sort loops=1 time=-1") == :bad_time
+  expect problem_in("Sort loops=9223372036854775807 time=0.000001") is none
+  expect problem_in("Sort loops=9223372036854775807 time=0.000002") == :total_too_long
+}
