@@ -1,0 +1,31 @@
+import ./nanos
+import ./parse { parse }
+
+fn own_times(text: Str) -> Text {
+  own = parse(text).own
+  own.map(time => nanos.show(time, nanos.precision_for(own))).join(" ")
+}
+
+test "loops cover the whole run, so a parent's don't multiply its child's" {
+  plan = """
+    Nested Loop loops=2 time=50
+      Seq Scan on customers loops=2 time=5
+      Filter loops=200 time=0.4
+        Index Scan on orders loops=200 time=0.25
+    """
+  expect own_times(plan) == "10.000 10.000 30.000 50.000"
+}
+
+test "an operator that never ran took no time" {
+  expect own_times("Limit loops=1 time=1\n  Sort loops=0 time=9") == "1.000 0.000"
+}
+
+test "own time is below zero if the children total more" {
+  expect own_times("Gather loops=1 time=10\n  Scan loops=3 time=9") == "-17.000 27.000"
+}
+
+test "the longest times add up exactly" {
+  child = "  B loops=1 time=9000000000000\n"
+  expect own_times("A loops=1 time=0.000001\n" + child.repeat(3))
+    .starts_with("-26,999,999,999,999.999999 ")
+}
