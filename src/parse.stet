@@ -1,5 +1,6 @@
 // Puts the lines of a file together into a plan.
-import ./plan { Call, Node, Plan }
+import ./charges { Call, Node }
+import ./plan { Plan }
 import ./problem { Refusal }
 import ./syntax
 

@@ -1,0 +1,70 @@
+// Says whose own time an operator's total comes out of. Most operators have one caller, which pays
+// for all of it. The top of a subplan may have several, which pay for it once between them.
+import ./nanos { Nanos, per_microsecond }
+import ./operator { Loops, Operator }
+
+// A place that runs an operator. `caller` is a position in the plan. `loops` is how many of the
+// operator's loops ran from here, if the plan says.
+pub data Call { caller: Size, loops: Loops? = none }
+
+// An operator, and what runs it.
+pub data Node { operator: Operator, calls: List<Call> }
+
+// A part of an operator's total that's included in its caller's.
+pub data Charge { caller: Size, time: Nanos }
+
+// Returns whether each of the operator's loops can be put down to exactly one call.
+pub fn Node.loops_add_up(self) -> Bool {
+  if @calls.any(call => call.loops is none) { @loops_left() >= 0 } else { @loops_left() == 0 }
+}
+
+fn Node.loops_left(self) -> i128 {
+  i128(@operator.loops) - @calls.sum(call => i128(call.loops else 0))
+}
+
+// The callers whose shares the plan leaves open, which can only be estimated.
+pub fn Node.estimated_callers(self) -> List<Size> {
+  callers = @silent_callers()
+  if callers.size > 1 and @time_left() > 0 { callers } else { [] }
+}
+
+fn Node.silent_callers(self) -> List<Size> {
+  Set.of(@calls.filter(call => call.loops is none).map(call => call.caller)).keys()
+}
+
+fn Node.time_left(self) -> Nanos { @loops_left() * @operator.per_loop }
+
+// The charges that follow from the plan alone.
+pub fn Node.known_charges(self) -> List<Charge> {
+  var charges = @calls.map(call => {
+    Charge { caller: call.caller, time: i128(call.loops else 0) * @operator.per_loop }
+  })
+
+  if @silent_callers() is [caller] { charges.push(Charge { caller, time: @time_left() }) }
+  charges
+}
+
+// The rest of the charges. `room` is what's left of each total in the plan after the known ones.
+pub fn Node.estimated_charges(self, room: [Nanos]) -> List<Charge> {
+  split(@time_left(), @estimated_callers(), room)
+}
+
+// Splits a time in proportion to the room that each caller has for it. An even split would charge a
+// caller for more than it took, whenever the other did most of the work.
+fn split(time: Nanos, callers: [Size], room: [Nanos]) -> List<Charge> {
+  claim result.sum(charge => charge.time) == if callers.is_empty() { 0 } else { time }
+
+  // The sort keeps the rounding from depending on the order of a join's inputs.
+  weighted = callers.map(caller => (max(room[caller], 1), caller)).sorted()
+  var charges = List<Charge>()
+  var time_left = time, weight_left = weighted.sum(((weight, _)) => weight)
+  for at, (weight, caller) in weighted {
+    exact = time_left * weight / weight_left
+    share = if at == weighted.size - 1 { time_left } else { exact - exact % per_microsecond }
+    charges.push(Charge { caller, time: share })
+    time_left -= share
+    weight_left -= weight
+  }
+
+  charges
+}
