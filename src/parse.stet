@@ -1,36 +1,57 @@
-// Puts the lines of a file together into a plan.
+// Reads a file as a plan, by joining each subplan to the operators that refer to it.
+import graph
 import ./charges { Call, Node }
+import ./outline { Tree }
 import ./plan { Plan }
 import ./problem { Refusal }
-import ./syntax
-
-const byte_order_mark = "\u{feff}"
 
 pub fn parse(file: [u8]) -> Plan {
-  var nodes = List<Node>()
-  var open = List<Size>()  // The latest operator at each depth, down to that of the last line.
-  unmarked = file.strip_prefix(byte_order_mark) else file
-  for index, bytes in unmarked.split('\n').list() {
-    number = index + 1
-    found = syntax.read_line(bytes, number) catch problem { fail Refusal { line: number, problem } }
-    line = found else continue
-    if line.depth > open.size {
-      fail Refusal {
-        line: number,
-        problem: if open.is_empty() { :indented_top } else { :too_deep },
-      }
+  trees = outline.read_trees(file)
+  if trees.all(tree => tree.name is not none) { fail Refusal { line: 1, problem: :no_top } }
+
+  var nodes = List<Node>(), calls_to = Map<Text, List<Call>>()
+  for position in callers_first(trees) {
+    tree = trees[position]
+    top = nodes.size
+    for node in tree.nodes {
+      nodes.push(Node { ..node, calls: node.calls.map(call => moved(call, top)) })
     }
 
-    if line.depth == 0 and not open.is_empty() {
-      fail Refusal { line: number, problem: :second_top }
+    for reference in tree.references {
+      calls_to.get_or_insert(reference.name, []).push(moved(reference.call, top))
     }
 
-    open.truncate(line.depth)
-    calls: List<Call> = if open.last() is some(caller) { [Call { caller }] } else { [] }
-    open.push(nodes.size)
-    nodes.push(Node { operator: line.operator, calls })
+    name = tree.name else continue
+    nodes[top].calls = calls_to.get(name)
+      else fail Refusal { line: tree.line, problem: :unused_subplan }
+    if not nodes[top].loops_add_up() { fail Refusal { line: tree.line, problem: :loops_mismatch } }
   }
 
-  if nodes.is_empty() { fail Refusal { line: 1, problem: :no_top } }
   Plan(nodes)
+}
+
+fn moved(call: Call, offset: Size) -> Call { Call { ..call, caller: call.caller + offset } }
+
+// Returns the trees' positions, with each after all of those that refer to it.
+fn callers_first(trees: [Tree]) -> List<u32> {
+  var positions = Map<Text, Int>()
+  for position, tree in trees {
+    name = tree.name else continue
+    if positions.has(name) { fail Refusal { line: tree.line, problem: :repeated_subplan } }
+    positions[name] = position
+  }
+
+  var referred_to = List<List<Int>>()
+  for tree in trees {
+    referred_to.push(tree.references.map(reference => {
+      positions.get(reference.name)
+        else fail Refusal { line: reference.line, problem: :unknown_subplan }
+    }))
+  }
+
+  callees_first = graph.Graph.of_lists(referred_to).reverse_toposort() catch cycle {
+    fail Refusal { line: trees[cycle.nodes[0]].line, problem: :circular_subplan }
+  }
+
+  callees_first.reversed()
 }

@@ -9,8 +9,10 @@ fn refusal(text: Str) -> Refusal? {
   none
 }
 
-// Gives each line some loops and a time.
-fn timed(lines: [Str]) -> Text { lines.map(line => "{line} loops=1 time=1\n").join("") }
+// Gives each operator some loops and a time.
+fn timed(lines: [Str]) -> Text {
+  lines.map(line => if line.has('@') { "{line}\n" } else { "{line} loops=1 time=1\n" }).join("")
+}
 
 test "indentation says which operator is the parent" {
   expect callers(timed(["A", "  B", "    C", "      D", "  E", "    F"]))
@@ -53,4 +55,35 @@ test "any indentation is read as it's drawn, or refused where it first goes wron
   }
 
   expect callers(text) == expected
+}
+
+test "a subplan is read once, above or below its references, and may refer to another" {
+  lines = ["@inner:", "  D", "A", "  @outer", "  B", "    @outer", "@outer:", "  C", "    @inner"]
+  expect parse(timed(lines)).nodes.map(node => node.operator.name) == ["A", "B", "C", "D"]
+  expect callers(timed(lines)) == [[], [0], [0, 1], [2]]
+}
+
+test "bad indentation around a subplan is refused with its line number" {
+  expect refusal(timed(["A", "  @s:"])) == Refusal { line: 2, problem: :indented_heading }
+  expect refusal(timed(["A", "@s"])) == Refusal { line: 2, problem: :loose_reference }
+  expect refusal(timed(["@s:", "  @t"])) == Refusal { line: 2, problem: :loose_reference }
+  expect refusal(timed(["A", "  @s", "    B"])) == Refusal { line: 3, problem: :below_reference }
+  expect refusal(timed(["@s:", "  B", "  C"])) == Refusal { line: 3, problem: :second_top }
+  expect refusal(timed(["@s:", "    B"])) == Refusal { line: 2, problem: :too_deep }
+  expect refusal(timed(["A", "@s:", each("B", "@t:", "#")]))
+    == Refusal { line: 2, problem: :empty_subplan }
+}
+
+test "a subplan whose time can't be counted exactly once is refused" {
+  expect refusal(timed(["@s:", "  B"])) == Refusal { line: 1, problem: :no_top }
+  expect refusal(timed(["A", "  @s"])) == Refusal { line: 2, problem: :unknown_subplan }
+  expect refusal(timed(["A", "@s:", "  B"])) == Refusal { line: 2, problem: :unused_subplan }
+  expect refusal(timed(["A", "  @s", "@s:", "  B", "@s:", "  C"]))
+    == Refusal { line: 5, problem: :repeated_subplan }
+  expect refusal(timed(["A", "  @s", "@s:", "  B", "    @s"]))
+    == Refusal { line: 3, problem: :circular_subplan }
+  expect refusal(timed(["A", "@s:", "  B", "    @t", "@t:", "  C", "    @s"]))
+    == Refusal { line: 2, problem: :circular_subplan }
+  expect refusal(timed(["A", each("  @s loops=0", "  @s loops=2"), "@s:", "  B"]))
+    == Refusal { line: 3, problem: :loops_mismatch }
 }

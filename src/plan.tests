@@ -29,3 +29,28 @@ test "the longest times add up exactly" {
   expect own_times("A loops=1 time=0.000001\n" + child.repeat(3))
     .starts_with("-26,999,999,999,999.999999 ")
 }
+
+fn with_subplan(left_reference: Str, right_reference: Str) -> Text {
+  """
+    Append loops=1 time=101
+      Left loops=1 time=80
+        {left_reference}
+      Right loops=1 time=20
+        {right_reference}
+    @shared:
+      Sort loops=5 time=10
+        Scan on orders loops=5 time=4
+    """
+}
+
+test "a subplan is counted once, and each caller pays for the loops that it ran" {
+  plan = with_subplan("@shared loops=3", each("@shared loops=2", "@shared"))
+  expect own_times(plan) == "1.000 50.000 0.000 30.000 20.000"
+  expect parse(plan).estimated.is_empty()
+}
+
+test "a subplan is counted once when its callers' shares are estimated" {
+  plan = with_subplan("@shared", "@shared")
+  expect own_times(plan) == "1.000 40.000 10.000 30.000 20.000"
+  expect parse(plan).estimated == Set.of([1, 2])
+}

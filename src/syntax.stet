@@ -5,7 +5,12 @@ import ./problem { Problem }
 
 const spaces_per_level = 2
 
-pub data Line { depth: Size, operator: Operator }
+pub data Line { depth: Size, item: Item }
+
+pub type Item =
+  | operator(Operator)
+  | heading(name: Text)                   // `@name:` begins a subplan
+  | reference(name: Text, loops: Loops?)  // `@name` or `@name loops=COUNT` runs one
 
 // Returns none for a blank line or a comment.
 pub fn read_line(bytes: [u8], number: Int) -> Line? {
@@ -14,7 +19,14 @@ pub fn read_line(bytes: [u8], number: Int) -> Line? {
   if content.is_empty() or content.starts_with("#") { return none }
 
   depth = depth_of(bytes[..text.size - content.size])
-  Line { depth, operator: read_operator(content.words().list(), number) }
+  words = content.words().list()
+  item: Item = if content.starts_with("@") {
+    read_subplan_item(words[0][1..], words[1..])
+  } else {
+    :operator(read_operator(words, number))
+  }
+
+  Line { depth, item }
 }
 
 // Counts every kind of blank, so that a pasted no-break space can't pass for part of a name.
@@ -50,6 +62,18 @@ fn read_operator(words: [Str], line: Int) -> Operator {
   per_loop = fields.time else fail Problem.no_time
   if per_loop.checked_mul(loops) is none { fail Problem.total_too_long }
   Operator { line, name: name.join(" "), table, loops, per_loop }
+}
+
+fn read_subplan_item(word: Str, rest: [Str]) -> Item {
+  name = word.trim_suffix(":")
+  if name.is_empty() { fail Problem.bad_subplan_line }
+  match rest {
+    [] => if word.ends_with(":") { :heading(name) } else { :reference(name, none) }
+    [field] if field.starts_with("loops=") and not word.ends_with(":") => {
+      :reference(name, read_fields(rest).loops)
+    }
+    else => fail Problem.bad_subplan_line
+  }
 }
 
 type Fields { loops: Loops? = none, time: Elapsed? = none }

@@ -9,13 +9,13 @@ fn problem_in(line: [u8]) -> Problem? {
 test "a line has a depth, a name, a table, loops and a time" {
   scan = Operator { line: 7, name: "Seq Scan", table: "orders o", loops: 3, per_loop: 1_500_000 }
   expect read_line("    Seq  Scan on orders o loops=3 time=1.5 ", 7)
-    == Line { depth: 2, operator: scan }
+    == Line { depth: 2, item: :operator(scan) }
   expect scan.total() == 4_500_000 and scan.title() == "Seq Scan on orders o"
 }
 
 test "the table is optional, and the fields come in either order" {
   sort = Operator { line: 1, name: "Sort", table: none, loops: 0, per_loop: 0 }
-  expect read_line("Sort time=0 loops=0", 1) == Line { depth: 0, operator: sort }
+  expect read_line("Sort time=0 loops=0", 1) == Line { depth: 0, item: :operator(sort) }
 }
 
 expect read_line(each("", " \t ", "# a comment", "   # at any depth"), 1) is none
@@ -43,4 +43,13 @@ test "a malformed operator is refused" {
   expect problem_in("Sort loops=1 time=-1") == :bad_time
   expect problem_in("Sort loops=9223372036854775807 time=0.000001") is none
   expect problem_in("Sort loops=9223372036854775807 time=0.000002") == :total_too_long
+}
+
+test "a line that begins with @ is a subplan's heading, or a reference to one" {
+  expect read_line("@recent:", 1) == Line { depth: 0, item: :heading("recent") }
+  expect read_line("  @recent", 1) == Line { depth: 1, item: :reference("recent", none) }
+  expect read_line("  @recent loops=3", 1) == Line { depth: 1, item: :reference("recent", 3) }
+  expect problem_in(each("@", "@:", "@a b", "@a: loops=1", "@a time=1", "@a loops=1 time=1"))
+    == :bad_subplan_line
+  expect problem_in("@a loops=x") == :bad_loops
 }
