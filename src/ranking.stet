@@ -1,0 +1,50 @@
+// Turns a pairing into the report's rows, in order of their change in own time.
+import ./nanos { Nanos }
+import ./pairing { Doubt, Pairing }
+import ./plan { Plan }
+
+// `before` and `after` are positions in the plans. A new operator has no `before`, and one that was
+// removed has no `after`.
+pub data Row { before: Size?, after: Size?, change: Nanos, doubt: Doubt? }
+
+spec fn own_time(plan: Plan, position: Size?) -> Int {
+  if position is some(at) and at < plan.own.size { plan.own[at] } else { 0 }
+}
+
+spec fn magnitude(change: Int) -> Int { max(change, -change) }
+
+pub fn rank(before: Plan, after: Plan, pairing: Pairing) -> List<Row> {
+  require pairing.forward.size == before.size() and pairing.backward.size == after.size()
+
+  // Every operator is in exactly one row.
+  claim every at in 0..before.size() { result.count(row => row.before == at) == 1 }
+  claim every at in 0..after.size() { result.count(row => row.after == at) == 1 }
+
+  // A row's change is in own time, and the rows account for the whole query's change.
+  claim every row in result {
+    row.change == own_time(after, row.after) - own_time(before, row.before)
+  }
+
+  claim result.sum(row => row.change) == after.total() - before.total()
+
+  // The biggest change comes first.
+  claim every at in 1..result.size {
+    magnitude(result[at - 1].change) >= magnitude(result[at].change)
+  }
+
+  var rows = List<Row>()
+  for at, partner in pairing.backward {
+    was = if partner is some(earlier) { before.own[earlier] } else { 0 }
+    doubt = pairing.doubt(:after, at)
+    rows.push(Row { before: partner, after: at, change: after.own[at] - was, doubt })
+  }
+
+  for at, partner in pairing.forward {
+    if partner is not none { continue }
+    doubt = pairing.doubt(:before, at)
+    rows.push(Row { before: at, after: none, change: -before.own[at], doubt })
+  }
+
+  rows.sort_by(row => (-row.change.abs(), -row.change))
+  rows
+}
