@@ -1,0 +1,117 @@
+// Lays out the comparison of two plans.
+import unicode
+import ./matching { match_plans }
+import ./nanos { Nanos, Precision }
+import ./pairing { Doubt }
+import ./plan { Plan }
+import ./ranking { Row, rank }
+
+// What a row may have to warn of. Each one that's used is explained below the table.
+table Note  | meaning: Str {
+  alike     | "the plans' shapes don't tell it from others like it, so loops and times chose"
+  moved     | "it has the same name and table, but its inputs or its place changed"
+  replaced  | "it has a different name, but reads the same tables"
+  estimated | "a plan doesn't say how much of a shared subplan it ran"
+  negative  | "its children total more than it does, as after rounding or parallel work"
+}
+
+table note_for(doubt: Doubt) -> Note {
+  :alike    => :alike
+  :moved    => :moved
+  :replaced => :replaced
+}
+
+const headings: List<Text> = [
+  "change", "own before", "own after", "loops", "lines", "match", "operator", "notes",
+]
+
+const alignments: List<unicode.Align> = [:right, :right, :right]
+
+pub fn compare(before: Plan, after: Plan) -> Text {
+  rows = rank(before, after, match_plans(before, after))
+  precision = nanos.precision_for(before.own + after.own)
+
+  var table: List<List<Text>> = [headings], notes_used = Set<Note>()
+  for row in rows {
+    (earlier, later) = (entry(before, row.before), entry(after, row.after))
+    notes = notes_on(row, earlier, later)
+    notes_used.extend(notes)
+    table.push(cells(row, earlier, later, notes, precision))
+  }
+
+  summary(before, after, precision) + unicode.format_table(table, alignments) + legend(notes_used)
+}
+
+// What one plan says of a row's operator.
+type Entry { title: Text, line: Int, loops: Int, own: Nanos, is_estimated: Bool }
+
+fn entry(plan: Plan, position: Size?) -> Entry? {
+  at = try position
+  operator = plan.nodes[at].operator
+  Entry {
+    title: operator.title(),
+    line: operator.line,
+    loops: operator.loops,
+    own: plan.own[at],
+    is_estimated: plan.estimated.has(at),
+  }
+}
+
+fn notes_on(row: Row, before: Entry?, after: Entry?) -> List<Note> {
+  entries = [before, after].filter_map(found => found)
+  var notes = List<Note>()
+  if row.doubt is some(doubt) { notes.push(note_for(doubt)) }
+  if entries.any(found => found.is_estimated) { notes.push(:estimated) }
+  if entries.any(found => found.own < 0) { notes.push(:negative) }
+  notes
+}
+
+fn cells(
+  row: Row,
+  before: Entry?,
+  after: Entry?,
+  notes: [Note],
+  precision: Precision,
+) -> List<Text> {
+  [
+    signed(row.change, precision),
+    before.map(found => nanos.show(found.own, precision)) else "-",
+    after.map(found => nanos.show(found.own, precision)) else "-",
+    from_to(before?.loops.with_commas(), after?.loops.with_commas()),
+    "{before.map(found => "{found.line}") else "-"}/{after.map(found => "{found.line}") else "-"}",
+    verdict(row.before is not none, row.after is not none, row.doubt is not none),
+    from_to(before?.title, after?.title),
+    notes.map(note => note.name).join(", "),
+  ]
+}
+
+table verdict(in_before: Bool, in_after: Bool, in_doubt: Bool) -> Text {
+  true  | true  | false => "matched"
+  true  | true  | true  => "uncertain"
+  false | _     | false => "new"
+  false | _     | true  => "new (uncertain)"
+  true  | false | false => "removed"
+  true  | false | true  => "removed (uncertain)"
+}
+
+// Shows both values only if they differ.
+fn from_to(before: Text?, after: Text?) -> Text {
+  var values = [before, after].filter_map(value => value)
+  values.dedup()
+  values.join(" -> ")
+}
+
+fn signed(change: Nanos, precision: Precision) -> Text {
+  "{if change > 0 { "+" } else { "" }}{nanos.show(change, precision)}"
+}
+
+fn summary(before: Plan, after: Plan, precision: Precision) -> Text {
+  (was, now) = (nanos.show(before.total(), precision), nanos.show(after.total(), precision))
+  change = signed(after.total() - before.total(), precision)
+  "Total: {was} -> {now} ({change}). All times are in milliseconds.\n\n"
+}
+
+fn legend(used: Set<Note>) -> Text {
+  lines = Note.all.filter(note => used.has(note)).map(note => "{note.name}: {note.meaning}\n")
+  if lines.is_empty() { "" } else { "\n{lines.join("")}" }
+}

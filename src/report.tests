@@ -1,0 +1,70 @@
+import ./parse { parse }
+
+fn expect_report(before: Str, after: Str, expected: Str) {
+  expect compare(parse(before), parse(after)) == "{expected}\n"
+}
+
+test "each operator has a row, with its own times, loops and lines" {
+  before = """
+    Join loops=1 time=30
+      Scan on a loops=1 time=4
+      Sort loops=10 time=2
+        Scan on b loops=10 time=1
+    """
+  after = """
+    Join loops=1 time=2013
+      Scan on b loops=2000 time=1
+      Hash loops=1 time=7
+        Scan on a loops=1 time=4
+    """
+  expect_report(before, after, """
+    Total: 30.000 -> 2,013.000 (+1,983.000). All times are in milliseconds.
+
+        change  own before  own after  loops        lines  match    operator   notes
+    +1,990.000      10.000  2,000.000  10 -> 2,000  4/2    matched  Scan on b
+       -10.000      10.000          -  10           3/-    removed  Sort
+        +3.000           -      3.000  1            -/3    new      Hash
+         0.000       6.000      6.000  1            1/1    matched  Join
+         0.000       4.000      4.000  1            2/4    matched  Scan on a
+    """)
+}
+
+test "guesses, estimates and negative times are marked and explained" {
+  before = """
+    Append loops=1 time=19
+      Read loops=1 time=15
+        @s
+      Read loops=1 time=5
+        @s
+    @s:
+      Scan on a loops=1 time=8
+    """
+  after = """
+    Append loops=1 time=18
+      Read loops=1 time=18
+        Scan on a loops=1 time=8
+    """
+  expect_report(before, after, """
+    Total: 19.000 -> 18.000 (-1.000). All times are in milliseconds.
+
+    change  own before  own after  loops  lines  match                operator   notes
+    -3.000       3.000          -  1      4/-    removed (uncertain)  Read       alike, estimated
+    +1.000      -1.000      0.000  1      1/1    matched              Append     negative
+    +1.000       9.000     10.000  1      2/2    uncertain            Read       alike, estimated
+     0.000       8.000      8.000  1      7/3    matched              Scan on a
+
+    alike: the plans' shapes don't tell it from others like it, so loops and times chose
+    estimated: a plan doesn't say how much of a shared subplan it ran
+    negative: its children total more than it does, as after rounding or parallel work
+    """)
+}
+
+test "a change of less than a microsecond isn't rounded away" {
+  report = compare(parse("A loops=1 time=1"), parse("A loops=1 time=1.000002"))
+  expect report.contains("+0.000002    1.000000   1.000002")
+}
+
+test "a name can't send commands to the terminal" {
+  plan = parse("A\u{1b}[2J loops=1 time=1")
+  expect not compare(plan, plan).contains("\u{1b}")
+}
