@@ -1,4 +1,5 @@
 // Pairs the operators of two plans. It makes the certain pairs first, and then guesses at the rest.
+import ./classes { classify, tables_below }
 import ./closest { Candidate, closest_pairs }
 import ./pairing { Doubt, Pairing }
 import ./plan { Plan }
@@ -7,16 +8,20 @@ import ./steps { Step, steps_of }
 pub fn match_plans(before: Plan, after: Plan) -> Pairing {
   steps = steps_of(before, after)
   titles = steps.map(step => step.operator.title())
+  tables = tables_below(steps)
+  classes = classify(steps, tables)
 
   var pairing = Pairing(before.size(), after.size())
-  for _, group in unpaired_groups(pairing, steps, at => some(titles[at])) {
+  for _, group in unpaired_groups(pairing, steps, at => some(classes[at])) {
     if group is [first, second] and first.side != second.side {
       pairing.pair(first.position, second.position)
     }
   }
 
-  guess(edit pairing, steps, :alike, at => some((titles[at], steps[at].operator.loops)))
-  guess(edit pairing, steps, :alike, at => some(titles[at]))
+  guess(edit pairing, steps, :alike, at => some((classes[at], steps[at].operator.loops)))
+  guess(edit pairing, steps, :alike, at => some(classes[at]))
+  guess(edit pairing, steps, :moved, at => some((titles[at], tables[at])))
+  guess(edit pairing, steps, :moved, at => some(titles[at]))
   pairing
 }
 

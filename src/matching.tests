@@ -54,3 +54,40 @@ test "it's uncertain which of two like steps is the new one" {
     "Filter loops=1 time=96\n  Filter loops=1 time=91\n    Scan on a loops=1 time=1",
   ) == "1 alike, new alike, 2"
 }
+
+test "like operators are told apart by the tables below them" {
+  before = "Join\n  Sort\n    Scan on a\n  Sort\n    Scan on b"
+  after = "Join\n  Sort\n    Scan on b\n  Sort\n    Filter\n      Scan on a"
+  expect origins(before, after) == "1, 4, 5, 2, new, 3"
+}
+
+test "the two sides of a self-join are told apart by what's above them" {
+  before = "Join\n  Scan on a\n  Hash\n    Scan on a"
+  after = "Join\n  Hash\n    Scan on a\n  Sort\n    Scan on a"
+  expect origins(before, after) == "1, 3, 4, new, 2"
+}
+
+test "an inserted step doesn't take the place of another with its name" {
+  before = "Sort\n  Group\n    Scan on a"
+  expect origins(before, "Sort\n  Group\n    Sort\n      Scan on a") == "1, 2, new, 3"
+  expect origins("Sort\n  Sort\n    Scan on a", "Sort\n  Limit\n    Sort\n      Scan on a")
+    == "1, new, 2, 3"
+}
+
+test "an inserted join brings only its own branch" {
+  before = "Join\n  Scan on a\n  Hash\n    Scan on b"
+  after = "Join\n  Join\n    Scan on a\n    Hash\n      Scan on c\n  Hash\n    Scan on b"
+  expect origins(before, after) == "1, new, 2, new, new, 3, 4"
+}
+
+test "a subplan may be renamed, or written in place" {
+  before = "Sort\n  Read\n    @s\n@s:\n  Sort\n    Scan on a"
+  expect origins(before, before.replace("@s", "@t")) == "1, 2, 5, 6"
+  expect origins(before, "Sort\n  Read\n    Sort\n      Scan on a") == "1, 2, 5, 6"
+}
+
+test "when joins are reordered, the one whose inputs changed is uncertain" {
+  before = "Join\n  Join\n    Scan on a\n    Scan on b\n  Scan on c"
+  after = "Join\n  Join\n    Scan on a\n    Scan on c\n  Scan on b"
+  expect origins(before, after) == "1, 2 moved, 3, 5, 4"
+}

@@ -1,4 +1,5 @@
 // The operators of both plans in one list, which is how the matcher sees them.
+import splitmix
 import ./nanos { Nanos }
 import ./operator { Operator }
 import ./pairing { Side }
@@ -9,6 +10,7 @@ pub data Step {
   position: Size,  // This is in its own plan.
   operator: Operator,
   own: Nanos,
+  callers: List<Size>,  // These are in the list of steps, and come before this one.
 }
 
 pub fn steps_of(before: Plan, after: Plan) -> List<Step> {
@@ -19,7 +21,35 @@ pub fn steps_of(before: Plan, after: Plan) -> List<Step> {
 }
 
 fn add_steps(edit steps: List<Step>, plan: Plan, side: Side) {
+  top = steps.size
   for position, node in plan.nodes {
-    steps.push(Step { side, position, operator: node.operator, own: plan.own[position] })
+    callers: List<Size> = node.calls.map(call => Size(top + call.caller))
+    steps.push(Step { side, position, operator: node.operator, own: plan.own[position], callers })
   }
+}
+
+// Stands for a collection of numbers. Fingerprints are combined by adding them, so the order of a
+// join's inputs makes no difference, and the empty collection is 0.
+pub type Fingerprint = u64
+
+pub fn fingerprint_of(number: Size) -> Fingerprint { splitmix.mix(u64(number) + 1) }
+
+// For each step, combines the marks of all that it runs, directly or not.
+pub fn marks_below(steps: [Step], marks: [Fingerprint]) -> List<Fingerprint> {
+  var below = List.filled(steps.size, u64(0))
+  for at, step in reverse steps {
+    for caller in step.callers { below[caller] = below[caller] +% below[at] +% marks[at] }
+  }
+
+  below
+}
+
+// For each step, combines the marks of all that run it, directly or not.
+pub fn marks_above(steps: [Step], marks: [Fingerprint]) -> List<Fingerprint> {
+  var above = List.filled(steps.size, u64(0))
+  for at, step in steps {
+    for caller in step.callers { above[at] = above[at] +% above[caller] +% marks[caller] }
+  }
+
+  above
 }
