@@ -3,7 +3,7 @@ import ./classes { classify, tables_below }
 import ./closest { Candidate, closest_pairs }
 import ./pairing { Doubt, Pairing }
 import ./plan { Plan }
-import ./steps { Step, steps_of }
+import ./steps { Step, fingerprint_of, marks_below, steps_of }
 
 pub fn match_plans(before: Plan, after: Plan) -> Pairing {
   steps = steps_of(before, after)
@@ -22,8 +22,45 @@ pub fn match_plans(before: Plan, after: Plan) -> Pairing {
   guess(edit pairing, steps, :alike, at => some(classes[at]))
   guess(edit pairing, steps, :moved, at => some((titles[at], tables[at])))
   guess(edit pairing, steps, :moved, at => some(titles[at]))
+
+  // These find a table that's read in another way, and a join that's done by another method.
+  guess(edit pairing, steps, :replaced, at => steps[at].operator.table)
+  guess(edit pairing, steps, :replaced, at => {
+    if steps[at].input_count > 1 and tables[at] != 0 { some(tables[at]) } else { none }
+  })
+
+  doubt_changed_inputs(edit pairing, steps)
   pairing
 }
+
+// The only Sort in each plan needn't be the same Sort. So a pair that has no table of its own is in
+// doubt unless the same paired sources feed both sides of it.
+fn doubt_changed_inputs(edit pairing: Pairing, steps: [Step]) {
+  first_after = pairing.forward.size
+  var marks = List.filled(steps.size, u64(0))
+  for before, partner in pairing.forward {
+    after = first_after + (partner else continue)
+    if not is_source(steps[before]) or not is_source(steps[after]) { continue }
+    marks[before] = fingerprint_of(before)
+    marks[after] = fingerprint_of(before)
+  }
+
+  sources = marks_below(steps, marks)
+  tables = marks_below(steps, steps.map(step => u64(Int(step.operator.table is not none))))
+  for before in 0..first_after {
+    position = pairing.forward[before] else continue
+    after = first_after + position
+    if steps[before].operator.table is not none { continue }
+    if pairing.doubt(:before, before) is not none { continue }
+    share_no_table = sources[before] == 0 and tables[before] != 0 and tables[after] != 0
+    if sources[before] != sources[after] or share_no_table {
+      pairing.set_doubt(:before, before, :moved)
+      pairing.set_doubt(:after, position, :moved)
+    }
+  }
+}
+
+fn is_source(step: Step) -> Bool { step.operator.table is not none or step.input_count == 0 }
 
 // Pairs steps that have the same key, and leaves out those that have none. A step that lost to a
 // rival is in doubt too, since it may not be the one that's new or removed.

@@ -1,5 +1,8 @@
+import random { Rng }
+import ./model { Model }
 import ./pairing { Doubt }
 import ./parse { parse }
+import ./ranking { Row, rank }
 
 // An operator that gives no time gets one loop that takes none.
 fn filled_in(sketch: Str) -> Text {
@@ -90,4 +93,84 @@ test "when joins are reordered, the one whose inputs changed is uncertain" {
   before = "Join\n  Join\n    Scan on a\n    Scan on b\n  Scan on c"
   after = "Join\n  Join\n    Scan on a\n    Scan on c\n  Scan on b"
   expect origins(before, after) == "1, 2 moved, 3, 5, 4"
+}
+
+test "the only operator with its name is uncertain if it's over other data now" {
+  expect origins(
+    "Join\n  Sort\n    Scan on a\n  Scan on b",
+    "Join\n  Scan on a\n  Sort\n    Scan on b",
+  ) == "1, 3, 2 moved, 4"
+  expect origins("Sort\n  Scan on a", "Sort\n  Scan on b") == "1 moved, new, removed 2"
+}
+
+test "another way to read a table or to join the same inputs is an uncertain match" {
+  expect origins(
+    "Hash Join\n  Seq Scan on a\n  Hash\n    Seq Scan on b",
+    "Nested Loop\n  Seq Scan on b\n  Sort\n    Index Scan on a",
+  ) == "1 replaced, 4, new, 2 replaced, removed 3"
+}
+
+test "operators with nothing in common aren't paired" {
+  expect origins("Join\n  Scan on a\n  Scan on b", "Append\n  Scan on c\n  Scan on d")
+    == "new, new, new, removed 1, removed 2, removed 3"
+}
+
+// The report's rows for two models, with the models' ids in place of positions.
+fn rows_by_id(before_model: Model, after_model: Model) -> List<Row> {
+  (earlier, later) = (before_model.write(), after_model.write())
+  (before, after) = (parse(earlier.text()), parse(later.text()))
+  rank(before, after, match_plans(before, after)).map(row => Row {
+    ..row,
+    before: row.before.map(at => Size(earlier.ids[before.nodes[at].operator.line])),
+    after: row.after.map(at => Size(later.ids[after.nodes[at].operator.line])),
+  })
+}
+
+// Returns a plan, and the same one with up to three insertions and its inputs shuffled.
+fn plan_and_edit(edit rng: Rng) -> (Model, Model) {
+  before = Model.random(edit rng)
+  var after = copy before
+  for _ in 0..rng.below(4) { after.insert_step(edit rng) }
+  after.swap_inputs(edit rng)
+  (before, after)
+}
+
+const plans_per_seed = 10
+
+test "after insertions and swaps, no old operator looks new, removed or changed" (seed: u64) {
+  var rng = random.new(seed)
+  for _ in 0..plans_per_seed {
+    (small, large) = plan_and_edit(edit rng)
+    for rows in [rows_by_id(small, large), rows_by_id(large, small)] {
+      pairs = rows.filter(row => row.before is not none and row.after is not none)
+      expect pairs.size == small.operators.size
+      expect pairs.all(row => row.change == 0)
+    }
+  }
+}
+
+test "after insertions, swaps and new timings, all that isn't marked uncertain is right" (
+  seed: u64,
+) {
+  var rng = random.new(seed)
+  for _ in 0..plans_per_seed {
+    (before, edited) = plan_and_edit(edit rng)
+    var after = copy edited
+    after.change_times(edit rng)
+    for row in rows_by_id(before, after) {
+      id = row.after else panic("nothing was removed")
+      if row.doubt is not none { continue }
+      expect row.before == if id < before.operators.size { some(id) } else { none }
+    }
+  }
+}
+
+test "most matches are certain, even among so many like operators" {
+  var rng = random.new(1), pairs = List<Row>()
+  for _ in 0..200 {
+    (before, after) = plan_and_edit(edit rng)
+    pairs.append(rows_by_id(before, after).filter(row => row.before is not none))
+  }
+
+  expect pairs.count(row => row.doubt is none) > pairs.size * 3 / 4
 }

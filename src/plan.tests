@@ -1,3 +1,5 @@
+import random
+import ./model { Model }
 import ./nanos
 import ./parse { parse }
 
@@ -53,4 +55,15 @@ test "a subplan is counted once when its callers' shares are estimated" {
   plan = with_subplan("@shared", "@shared")
   expect own_times(plan) == "1.000 40.000 10.000 30.000 20.000"
   expect parse(plan).estimated == Set.of([1, 2])
+}
+
+test "own times are the ones that a plan was made from" (seed: u64) {
+  var rng = random.new(seed)
+  model = Model.random(edit rng)
+  written = model.write()
+  plan = parse(written.text())
+  expect plan.size() == model.operators.size
+  for at, node in plan.nodes {
+    expect plan.own[at] == model.operators[written.ids[node.operator.line]].own
+  }
 }

@@ -11,8 +11,10 @@ pub data Step {
   operator: Operator,
   own: Nanos,
   callers: List<Size>,  // These are in the list of steps, and come before this one.
+  input_count: Size = 0,
 }
 
+// The earlier plan's steps come first.
 pub fn steps_of(before: Plan, after: Plan) -> List<Step> {
   var steps = List<Step>()
   add_steps(edit steps, before, :before)
@@ -24,6 +26,7 @@ fn add_steps(edit steps: List<Step>, plan: Plan, side: Side) {
   top = steps.size
   for position, node in plan.nodes {
     callers: List<Size> = node.calls.map(call => Size(top + call.caller))
+    for caller in callers { steps[caller].input_count += 1 }
     steps.push(Step { side, position, operator: node.operator, own: plan.own[position], callers })
   }
 }

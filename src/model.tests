@@ -1,0 +1,113 @@
+// Makes up plans whose own times and identities are known, to test the rest against. It works up
+// from own times to totals, which is the reverse of the program.
+import random { Rng }
+
+// There are few of these, so that many operators look alike.
+const names: List<Text> = ["Sort", "Join", "Filter"]
+const scans: List<Text> = ["Scan on a", "Scan on a", "Scan on b", "Result"]
+
+// Own times are multiples of this many nanoseconds, so that every share of them is exact.
+const time_unit = 1_024_000
+const max_subplans = 3
+
+type Input { id: Int, loops: Int }
+
+// An operator's id is its position in `operators`, which no edit changes.
+pub data Made { title: Text, loops: Int, own: Int, inputs: List<Input> = [] }
+pub data Model { operators: List<Made> = [], top: Int = 0 }
+
+pub fn Model.random(edit rng: Rng) -> Model {
+  var model = Model {}
+  _ = model.add(edit rng, names, 1)
+  for _ in 0..rng.below(12) {
+    parent = rng.below(model.operators.size)
+    loops = 1 + rng.below(2)
+    id = model.add(edit rng, if rng.below(2) == 0 { names } else { scans }, loops)
+    model.operators[parent].inputs.push(Input { id, loops })
+  }
+
+  for _ in 0..rng.below(max_subplans + 1) { model.share_a_branch(edit rng) }
+  model
+}
+
+fn Model.add(edit self, edit rng: Rng, titles: [Text], loops: Int) -> Int {
+  @operators.push(Made { title: titles[rng.below(titles.size)], loops, own: random_time(edit rng) })
+  @operators.size - 1
+}
+
+fn random_time(edit rng: Rng) -> Int { rng.below(5) * time_unit }
+
+// Moves one of a branch's loops to a second caller. A lower id keeps that from making a cycle.
+fn Model.share_a_branch(edit self, edit rng: Rng) {
+  edit inputs = @operators[rng.below(@operators.size)].inputs
+  at = inputs.find_where(input => input.loops > 0) else return
+  inputs[at].loops -= 1
+  id = inputs[at].id
+  @operators[rng.below(id)].inputs.push(Input { id, loops: 1 })
+}
+
+// Puts a new operator above the top or above any input. It may be a join with a new scan.
+pub fn Model.insert_step(edit self, edit rng: Rng) {
+  parent = rng.below(@operators.size)
+  id = @add(edit rng, names, 1)
+  if @operators[parent].inputs.is_empty() {
+    @operators[id].inputs.push(Input { id: @top, loops: 1 })
+    @top = id
+  } else {
+    at = rng.below(@operators[parent].inputs.size)
+    below = replace(edit @operators[parent].inputs[at], Input { id, loops: 1 })
+    @operators[id].inputs.push(below)
+  }
+
+  if rng.below(4) == 0 {
+    scan = @add(edit rng, scans, 1)
+    @operators[id].inputs.push(Input { id: scan, loops: 1 })
+  }
+}
+
+pub fn Model.swap_inputs(edit self, edit rng: Rng) {
+  for edit made in @operators { rng.shuffle(edit made.inputs) }
+}
+
+pub fn Model.change_times(edit self, edit rng: Rng) {
+  for edit made in @operators { made.own = random_time(edit rng) }
+}
+
+fn Model.per_loop(self, id: Int) -> Int {
+  made = @operators[id]
+  (made.own + made.inputs.sum(input => input.loops * @per_loop(input.id))) / made.loops
+}
+
+fn Model.is_shared(self, id: Int) -> Bool {
+  @operators.sum(made => made.inputs.count(input => input.id == id)) > 1
+}
+
+// A plan's text, and the id of the operator on each line that has one.
+pub data Written { lines: List<Text> = [], ids: Map<Int, Int> = Map() }
+
+pub fn Written.text(self) -> Text { @lines.join("\n") }
+
+pub fn Model.write(self) -> Written {
+  var written = Written {}
+  @write_branch(edit written, @top, "")
+  for id in 0..@operators.size {
+    if not @is_shared(id) { continue }
+    written.lines.push("@s{id}:")
+    @write_branch(edit written, id, "  ")
+  }
+
+  written
+}
+
+fn Model.write_branch(self, edit written: Written, id: Int, indent: Str) {
+  made = @operators[id]
+  written.lines.push("{indent}{made.title} loops={made.loops} time={@per_loop(id)}e-6")
+  written.ids[written.lines.size] = id
+  for input in made.inputs {
+    if @is_shared(input.id) {
+      written.lines.push("{indent}  @s{input.id} loops={input.loops}")
+    } else {
+      @write_branch(edit written, input.id, "{indent}  ")
+    }
+  }
+}
