@@ -174,3 +174,10 @@ test "most matches are certain, even among so many like operators" {
 
   expect pairs.count(row => row.doubt is none) > pairs.size * 3 / 4
 }
+
+test "a new reference to a subplan doesn't confuse the operators above it" {
+  subplan = "\n@s:\n  Scan on b"
+  before = "Join\n  Join\n    Scan on a\n    Result\n  @s"
+  after = "Join\n  Join\n    Merge\n      Scan on a\n      @s\n    Result\n  @s"
+  expect origins(before + subplan, after + subplan) == "1, 2, new, 3, 4, 7"
+}

@@ -46,7 +46,8 @@ fn Model.share_a_branch(edit self, edit rng: Rng) {
   @operators[rng.below(id)].inputs.push(Input { id, loops: 1 })
 }
 
-// Puts a new operator above the top or above any input. It may be a join with a new scan.
+// Puts a new operator above the top or above any input. It may be a join with a new scan, or with a
+// subplan that has run already.
 pub fn Model.insert_step(edit self, edit rng: Rng) {
   parent = rng.below(@operators.size)
   id = @add(edit rng, names, 1)
@@ -63,6 +64,15 @@ pub fn Model.insert_step(edit self, edit rng: Rng) {
     scan = @add(edit rng, scans, 1)
     @operators[id].inputs.push(Input { id: scan, loops: 1 })
   }
+
+  other = rng.below(@operators.size)
+  if @is_shared(other) and not @reaches(other, id) {
+    @operators[id].inputs.push(Input { id: other, loops: 0 })
+  }
+}
+
+fn Model.reaches(self, from: Int, to: Int) -> Bool {
+  from == to or @operators[from].inputs.any(input => @reaches(input.id, to))
 }
 
 pub fn Model.swap_inputs(edit self, edit rng: Rng) {

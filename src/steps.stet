@@ -16,17 +16,29 @@ pub data Step {
 
 // The earlier plan's steps come first.
 pub fn steps_of(before: Plan, after: Plan) -> List<Step> {
+  detached = subplans_with_changed_references(before, after)
   var steps = List<Step>()
-  add_steps(edit steps, before, :before)
-  add_steps(edit steps, after, :after)
+  add_steps(edit steps, before, :before, detached)
+  add_steps(edit steps, after, :after, detached)
   steps
 }
 
-fn add_steps(edit steps: List<Step>, plan: Plan, side: Side) {
+// A new reference puts old operators below others that they weren't below, and there's no telling
+// it from the old references. So the top of such a subplan is treated as having no callers.
+fn subplans_with_changed_references(before: Plan, after: Plan) -> Set<Text> {
+  earlier = Map.of_pairs(before.nodes.filter_map(node => (try node.subplan, node.calls.size)))
+  Set.of(after.nodes.filter_map(node => {
+    name = try node.subplan
+    if (try earlier.get(name)) != node.calls.size { some(name) } else { none }
+  }))
+}
+
+fn add_steps(edit steps: List<Step>, plan: Plan, side: Side, detached: Set<Text>) {
   top = steps.size
   for position, node in plan.nodes {
-    callers: List<Size> = node.calls.map(call => Size(top + call.caller))
+    var callers = node.calls.map(call => Size(top + call.caller))
     for caller in callers { steps[caller].input_count += 1 }
+    if node.subplan is some(name) and detached.has(name) { callers.clear() }
     steps.push(Step { side, position, operator: node.operator, own: plan.own[position], callers })
   }
 }
