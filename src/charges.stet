@@ -13,6 +13,21 @@ pub data Node { operator: Operator, calls: List<Call>, subplan: Text? = none }
 // A part of an operator's total that's included in its caller's.
 pub data Charge { caller: Size, time: Nanos }
 
+pub spec fn charged_to(charges: [Charge], caller: Int) -> Int {
+  charges.sum(charge => if charge.caller == caller { charge.time } else { 0 })
+}
+
+// Whether `caller` runs this node, and some other place does too.
+pub spec fn is_shared_by(node: Node, caller: Int) -> Bool {
+  node.calls.size > 1 and any call in node.calls { call.caller == caller }
+}
+
+// The node's total if it's a child of `parent` alone, and otherwise 0.
+pub spec fn total_as_child(node: Node, parent: Int) -> Int {
+  is_child = node.calls.size == 1 and node.calls[0].caller == parent
+  if is_child { node.operator.per_loop * node.operator.loops } else { 0 }
+}
+
 // Returns whether each of the operator's loops can be put down to exactly one call.
 pub fn Node.loops_add_up(self) -> Bool {
   if @calls.any(call => call.loops is none) { @loops_left() >= 0 } else { @loops_left() == 0 }
@@ -29,16 +44,36 @@ pub fn Node.estimated_callers(self) -> List<Size> {
 }
 
 fn Node.silent_callers(self) -> List<Size> {
+  claim result.size <= @calls.size
+  claim result.is_empty() == every call in @calls { call.loops is not none }
+  claim every caller in result {
+    any call in @calls { call.caller == caller }
+  }
+
   Set.of(@calls.filter(call => call.loops is none).map(call => call.caller)).keys()
 }
 
 fn Node.time_left(self) -> Nanos { @loops_left() * @operator.per_loop }
 
+pub fn Node.estimated_time(self) -> Nanos {
+  if @estimated_callers().is_empty() { 0 } else { @time_left() }
+}
+
 // The charges that follow from the plan alone.
 pub fn Node.known_charges(self) -> List<Charge> {
-  var charges = @calls.map(call => {
-    Charge { caller: call.caller, time: i128(call.loops else 0) * @operator.per_loop }
-  })
+  require @loops_add_up()
+  claim result.sum(charge => charge.time) == @operator.total() - @estimated_time()
+  claim every caller: Size {
+    if not is_shared_by(self, caller) { charged_to(result, caller) == total_as_child(self, caller) }
+  }
+
+  var charges = List<Charge>()
+  for at, call in @calls {
+    invariant charges.sum(charge => charge.time)
+      == @calls[..at].sum(done => i128(done.loops else 0)) * @operator.per_loop
+
+    charges.push(Charge { caller: call.caller, time: i128(call.loops else 0) * @operator.per_loop })
+  }
 
   if @silent_callers() is [caller] { charges.push(Charge { caller, time: @time_left() }) }
   charges
@@ -46,6 +81,11 @@ pub fn Node.known_charges(self) -> List<Charge> {
 
 // The rest of the charges. `room` is what's left of each total in the plan after the known ones.
 pub fn Node.estimated_charges(self, room: [Nanos]) -> List<Charge> {
+  claim result.sum(charge => charge.time) == @estimated_time()
+  claim every caller: Size {
+    if not is_shared_by(self, caller) { charged_to(result, caller) == 0 }
+  }
+
   split(@time_left(), @estimated_callers(), room)
 }
 
@@ -53,6 +93,7 @@ pub fn Node.estimated_charges(self, room: [Nanos]) -> List<Charge> {
 // caller for more than it took, whenever the other did most of the work.
 fn split(time: Nanos, callers: [Size], room: [Nanos]) -> List<Charge> {
   claim result.sum(charge => charge.time) == if callers.is_empty() { 0 } else { time }
+  claim every charge in result { callers.has(charge.caller) }
 
   // The sort keeps the rounding from depending on the order of a join's inputs.
   weighted = callers.map(caller => (max(room[caller], 1), caller)).sorted()

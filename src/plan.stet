@@ -1,5 +1,5 @@
 // A plan, and the own time of each of its operators.
-import ./charges { Charge, Node }
+import ./charges { Charge, Node, charged_to, is_shared_by, total_as_child }
 import ./nanos { Nanos }
 
 pub type Plan {
@@ -22,18 +22,71 @@ fn is_top_down(nodes: [Node]) -> Bool {
 pub fn Plan.new(take nodes: List<Node>) -> Plan {
   require is_top_down(nodes)
   require every at in 1..nodes.size { nodes[at].loops_add_up() }
+  claim result.nodes == old nodes
 
-  var room = nodes.map(node => node.operator.total())
-  for node in nodes[1..] { deduct(edit room, node.known_charges()) }
+  // Own time is the total less the children's totals. A caller of a shared subplan is left out.
+  claim every at in 0..result.nodes.size {
+    if shares_nothing(result.nodes, at) {
+      result.own[at]
+        == result.nodes[at].operator.total() - result.nodes.sum(node => total_as_child(node, at))
+    }
+  }
 
+  room = room_for_estimates(nodes)
   var own = copy room
-  for node in nodes[1..] { deduct(edit own, node.estimated_charges(room)) }
+  for next in 1..nodes.size {
+    invariant own.size == nodes.size
+    invariant own.sum() == room.sum() - nodes[1..next].sum(node => node.estimated_time())
+    invariant every at in 0..nodes.size {
+      if shares_nothing(nodes, at) { own[at] == room[at] }
+    }
+
+    deduct(edit own, nodes[next].estimated_charges(room))
+  }
 
   estimated = Set.of(nodes.flat_map(node => node.estimated_callers()))
   Plan { nodes, own, estimated }
 }
 
+spec fn shares_nothing(nodes: [Node], caller: Int) -> Bool {
+  every node in nodes { not is_shared_by(node, caller) }
+}
+
+// Returns each operator's total, less all that it's known to have spent in others.
+fn room_for_estimates(nodes: [Node]) -> List<Nanos> {
+  require nodes.size > 0 and nodes[0].calls.is_empty()
+  claim result.size == nodes.size
+  claim result.sum() == nodes[0].operator.total() + nodes[1..].sum(node => node.estimated_time())
+  claim every at in 0..nodes.size {
+    if shares_nothing(nodes, at) {
+      result[at] == nodes[at].operator.total() - nodes.sum(node => total_as_child(node, at))
+    }
+  }
+
+  var room = nodes.map(node => node.operator.total())
+  for next in 1..nodes.size {
+    invariant room.size == nodes.size
+    invariant room.sum()
+      == nodes[0].operator.total()
+        + nodes[1..next].sum(node => node.estimated_time())
+        + nodes[next..].sum(node => node.operator.total())
+    invariant every at in 0..nodes.size {
+      if shares_nothing(nodes, at) {
+        room[at] == nodes[at].operator.total() - nodes[..next].sum(node => total_as_child(node, at))
+      }
+    }
+
+    deduct(edit room, nodes[next].known_charges())
+  }
+
+  room
+}
+
 fn deduct(edit times: List<Nanos>, charges: [Charge]) {
+  claim times.size == (old times).size
+  claim times.sum() == (old times).sum() - charges.sum(charge => charge.time)
+  claim every at in 0..times.size { times[at] == (old times)[at] - charged_to(charges, at) }
+
   for charge in charges { times[charge.caller] -= charge.time }
 }
 

@@ -33,13 +33,42 @@ pub fn rank(before: Plan, after: Plan, pairing: Pairing) -> List<Row> {
   }
 
   var rows = List<Row>()
+
+  // The earlier plan's own times, with a zero for each that's in a row already.
+  spec var unlisted = before.own
   for at, partner in pairing.backward {
+    invariant every later in 0..after.size() {
+      rows.count(row => row.after == later) == Int(later < at)
+    }
+
+    invariant unlisted.size == before.size()
+    invariant every earlier in 0..before.size() {
+      is_listed = pairing.forward[earlier] is some(later) and later < at
+      rows.count(row => row.before == earlier) == Int(is_listed)
+        and unlisted[earlier] == if is_listed { 0 } else { before.own[earlier] }
+    }
+
+    invariant rows.sum(row => row.change) - unlisted.sum() == after.own[..at].sum() - before.total()
+
     was = if partner is some(earlier) { before.own[earlier] } else { 0 }
     doubt = pairing.doubt(:after, at)
     rows.push(Row { before: partner, after: at, change: after.own[at] - was, doubt })
+    spec unlisted = if partner is some(earlier) {
+      unlisted.with_item_at(earlier, 0)
+    } else {
+      unlisted
+    }
   }
 
   for at, partner in pairing.forward {
+    invariant every later in 0..after.size() { rows.count(row => row.after == later) == 1 }
+    invariant every earlier in 0..before.size() {
+      rows.count(row => row.before == earlier)
+        == Int(earlier < at or pairing.forward[earlier] is not none)
+    }
+
+    invariant rows.sum(row => row.change) - unlisted[at..].sum() == after.total() - before.total()
+
     if partner is not none { continue }
     doubt = pairing.doubt(:before, at)
     rows.push(Row { before: at, after: none, change: -before.own[at], doubt })
