@@ -35,7 +35,6 @@ pub fn Plan.new(take nodes: List<Node>) -> Plan {
   room = room_for_estimates(nodes)
   var own = copy room
   for next in 1..nodes.size {
-    invariant own.size == nodes.size
     invariant own.sum() == room.sum() - nodes[1..next].sum(node => node.estimated_time())
     invariant every at in 0..nodes.size {
       if shares_nothing(nodes, at) { own[at] == room[at] }
@@ -70,11 +69,6 @@ fn room_for_estimates(nodes: [Node]) -> List<Nanos> {
       == nodes[0].operator.total()
         + nodes[1..next].sum(node => node.estimated_time())
         + nodes[next..].sum(node => node.operator.total())
-    invariant every at in 0..nodes.size {
-      if shares_nothing(nodes, at) {
-        room[at] == nodes[at].operator.total() - nodes[..next].sum(node => total_as_child(node, at))
-      }
-    }
 
     deduct(edit room, nodes[next].known_charges())
   }

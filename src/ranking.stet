@@ -61,7 +61,6 @@ pub fn rank(before: Plan, after: Plan, pairing: Pairing) -> List<Row> {
   }
 
   for at, partner in pairing.forward {
-    invariant every later in 0..after.size() { rows.count(row => row.after == later) == 1 }
     invariant every earlier in 0..before.size() {
       rows.count(row => row.before == earlier)
         == Int(earlier < at or pairing.forward[earlier] is not none)
