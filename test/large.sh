@@ -1,0 +1,49 @@
+#!/bin/sh
+# Compares large plans of awkward shapes. In each, one Limit is inserted and nothing else changes.
+set -eu
+
+# Takes the shape's name, its number of operators and an awk program that prints it. The program
+# calls op(depth, title, milliseconds) for each operator, and may use `later` to swap inputs.
+check_shape() {
+  for later in 0 1; do
+    awk -v later=$later '
+      function op(depth, title, time) {
+        printf "%s%s loops=1 time=%.3f\n", indent[depth + lowered], title, time
+      }
+      function top(time) {
+        if (later) { op(0, "Limit", time + 7); lowered = 1 }
+      }
+      BEGIN { for (i = 1; i <= 3000; i++) indent[i] = indent[i - 1] "  " }
+      '"$3" > "$1.$later"
+  done
+
+  "$PROGRAM" "$1.0" "$1.1" > out
+  sed -n 4p out | grep -Eq '^\+7\.000 .* new +Limit$' || { echo "$1: $(head -5 out)"; exit 1; }
+  unchanged=$(grep -Ec '^ 0\.000 .* (matched|uncertain) ' out)
+  [ "$unchanged" = "$2" ] || { echo "$1: $unchanged of $2 operators are unchanged"; exit 1; }
+}
+
+check_shape partitions 100001 'BEGIN {
+  top(100000); op(0, "Append", 100000)
+  for (i = 0; i < 50000; i++) { op(1, "Sort", 2); op(2, "Scan on p" (later ? 49999 - i : i), 1) }
+}'
+
+check_shape twins 100001 'BEGIN {
+  top(6000000); op(0, "Append", 6000000)
+  for (i = 0; i < 100000; i++) op(1, "Scan on a", (later ? 99999 - i : i) / 1000)
+}'
+
+check_shape deep 4000 'BEGIN {
+  top(4000)
+  for (i = 0; i < 2000; i++) { op(i, "Join", 4000 - 2 * i); op(i + 1, "Scan on a", 1) }
+}'
+
+# Each subplan refers twice to the next, so there are 2^20000 paths to the last.
+check_shape subplans 20001 'BEGIN {
+  top(20001); op(0, "Read", 20001); print indent[1 + lowered] "@s1"
+  lowered = 0
+  for (i = 1; i <= 20000; i++) {
+    print "@s" i ":"; op(1, "Join", 20001 - i)
+    if (i < 20000) { print "    @s" (i + 1); print "    @s" (i + 1) " loops=0" }
+  }
+}'
