@@ -20,3 +20,20 @@
 5. Inserting a step or swapping a join's inputs never makes an unchanged operator look new.
 6. A match that's a guess is marked as uncertain.
 7. Bad indentation is refused with its line number, and never read as some other tree.
+
+## Other rules that a user would notice
+- Times are exact, and never rounded. One with more than six decimal places is refused, and so is an
+  operator's total of more than 2^63 - 1 nanoseconds (292 years).
+- The report shows three decimal places, or six if any own time needs them. Unchanged operators are
+  listed too, and a slowdown comes before a speedup of the same size.
+- A name or a table may be several words, and case matters. The first word `on` begins the table,
+  and the first word with `=` begins the fields. A name can't begin with `@` or `#`.
+- Files are UTF-8, and may have a byte-order mark and CR LF line ends. Only the first fault is
+  reported, and then there's no report.
+- Subplans may come before or after the main plan, and may refer to each other. One that's unknown,
+  repeated, unused or circular is refused, and so is one whose references' loops don't add up.
+- Renaming a subplan changes no match. If a subplan has a different number of references in the two
+  plans, its callers aren't used to tell its operators apart, nor its operators to tell them apart.
+- Operators with the same name and table are paired until one plan runs out of them, wherever they
+  are. So a Sort that was dropped here and one that was added there are one uncertain row.
+- Exact twins, such as two like scans below one join, are uncertain even in identical plans.

@@ -6,6 +6,7 @@ import ./report
 
 const before_example: [u8] = embed "../examples/before.plan"
 const after_example: [u8] = embed "../examples/after.plan"
+const readme: [u8] = embed "../README.md"
 
 fn with_tool(scene: fn()) {
   files = [
@@ -61,4 +62,8 @@ test "a damaged plan is compared or refused, with no panic or hang" (position: u
     after = parse(damaged) catch _ { return 0 }
     report.compare(parse(before_example), after).size
   })
+}
+
+test "the README shows what its example prints" {
+  expect readme.contains(report.compare(parse(before_example), parse(after_example)))
 }
