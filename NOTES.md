@@ -32,8 +32,9 @@
   reported, and then there's no report.
 - Subplans may come before or after the main plan, and may refer to each other. One that's unknown,
   repeated, unused or circular is refused, and so is one whose references' loops don't add up.
-- Renaming a subplan changes no match. If a subplan has a different number of references in the two
-  plans, its callers aren't used to tell its operators apart, nor its operators to tell them apart.
+- Renaming a subplan changes nothing in the report. If a branch has a different number of references
+  in the two plans, its callers aren't used to tell its operators apart, nor its operators to tell
+  them apart. A branch that's written in place has one reference.
 - Operators with the same name and table are paired until one plan runs out of them, wherever they
   are. So a Sort that was dropped here and one that was added there are one uncertain row.
 - Exact twins, such as two like scans below one join, are uncertain even in identical plans.

@@ -7,8 +7,8 @@ import ./operator { Loops, Operator }
 // operator's loops ran from here, if the plan says.
 pub data Call { caller: Size, loops: Loops? = none }
 
-// An operator, and what runs it. `subplan` is the name of the subplan that it's the top of.
-pub data Node { operator: Operator, calls: List<Call>, subplan: Text? = none }
+// An operator, and what runs it. A subplan's name isn't kept, so that nothing can depend on it.
+pub data Node { operator: Operator, calls: List<Call> }
 
 // A part of an operator's total that's included in its caller's.
 pub data Charge { caller: Size, time: Nanos }

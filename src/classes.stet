@@ -5,7 +5,15 @@
 // and above each operator. A landmark is a member of a class that's the same size in both plans. An
 // inserted step makes its class larger on one side, so it's never a landmark. So neither an
 // insertion nor a swap can put an operator in a different class from its old self.
+//
+// An inserted step may also bring a new reference to an old branch, which puts that branch below
+// operators that it wasn't below. That shows as another *route* to the branch from the nearest
+// landmarks above it, whatever the subplan is called and even if it wasn't one before. There's no
+// telling the new route from the old ones, so none of them is used.
 import ./steps { Fingerprint, Step, fingerprint_of, marks_above, marks_below }
+
+// Subplans that refer to each other can double the routes at each level, so the count has to stop.
+const too_many_routes = 1 << 30
 
 // How many members a class has in each plan.
 type Tally { before: Size = 0, after: Size = 0 }
@@ -39,31 +47,68 @@ fn Classes.landmarks(self) -> List<Fingerprint> {
   @of_step.map(class => if @tallies[class].is_balanced() { fingerprint_of(class) } else { 0 })
 }
 
-fn Classes.split(self, steps: [Step], surroundings: [Fingerprint]) -> Classes {
+// For each class, whether it may have gained or lost a route. Insertions never take a route away,
+// so if a class has as many in both plans, then so does each of its old members.
+fn Classes.rerouted(self, steps: [Step]) -> List<Bool> {
+  var routes_through = List.filled(steps.size, 1), gained = List.filled(@tallies.size, 0)
+  var rerouted = List.filled(@tallies.size, false)
+  for at, step in steps {
+    routes = min(step.callers.sum(caller => routes_through[caller]), too_many_routes)
+
+    // A step's first route isn't counted, since every inserted step has one.
+    if routes <= 1 { continue }
+    class = @of_step[at]
+    gained[class] += if step.side == :after { routes - 1 } else { 1 - routes }
+    if routes == too_many_routes { rerouted[class] = true }
+    if not @tallies[class].is_balanced() { routes_through[at] = routes }
+  }
+
+  List.filled_by(@tallies.size, class => rerouted[class] or gained[class] != 0)
+}
+
+// For each step, whether to part it from its callers. Only landmarks are, since parting an inserted
+// step from its callers would cut off its inputs in just one of the plans.
+fn Classes.detached(self, rerouted: [Bool]) -> List<Bool> {
+  @of_step.map(class => rerouted[class] and @tallies[class].is_balanced())
+}
+
+fn Classes.split(self, steps: [Step], surroundings: fn(Size) -> Fingerprint) -> Classes {
   Classes.by(steps, at => {
     class = @of_step[at]
-    (class, if @tallies[class].is_open() { surroundings[at] } else { 0 })
+    (class, if @tallies[class].is_open() { surroundings(at) } else { 0 })
   })
 }
 
-// Returns each step's class. `tables` is from `tables_below`.
-pub fn classify(steps: [Step], tables: [Fingerprint]) -> List<Size> {
-  // Tables go first, since they stay the same through most changes of plan.
-  var classes = Classes.by(steps, at => steps[at].operator.title()).split(steps, tables)
-  loop {
-    count = classes.tallies.size
-    classes = classes.split(steps, marks_below(steps, classes.landmarks()))
-    classes = classes.split(steps, marks_above(steps, classes.landmarks()))
-    if classes.tallies.size == count { return classes.of_step }
-  }
+fn Classes.split_by_below(self, steps: [Step], marks: [Fingerprint]) -> Classes {
+  below = marks_below(steps, marks, @detached(@rerouted(steps)))
+  @split(steps, at => below[at])
 }
 
-// For each step, the tables that are read below it, of those that both plans read equally often.
-pub fn tables_below(steps: [Step]) -> List<Fingerprint> {
+fn Classes.split_by_above(self, steps: [Step]) -> Classes {
+  rerouted = @rerouted(steps)
+  above = marks_above(steps, @landmarks(), @detached(rerouted))
+  @split(steps, at => if rerouted[@of_step[at]] { 0 } else { above[at] })
+}
+
+// Returns each step's class, and whether it's detached. `tables` is from `table_marks`.
+pub fn classify(steps: [Step], tables: [Fingerprint]) -> (List<Size>, List<Bool>) {
+  // Tables go first, since they stay the same through most changes of plan.
+  var classes = Classes.by(steps, at => steps[at].operator.title()).split_by_below(steps, tables)
+  loop {
+    count = classes.tallies.size
+    classes = classes.split_by_below(steps, classes.landmarks()).split_by_above(steps)
+    if classes.tallies.size == count { break }
+  }
+
+  (classes.of_step, classes.detached(classes.rerouted(steps)))
+}
+
+// Marks each step with its table, if both plans read that table equally often.
+pub fn table_marks(steps: [Step]) -> List<Fingerprint> {
   var marks = Classes.by(steps, at => steps[at].operator.table).landmarks()
   for at, step in steps {
     if step.operator.table is none { marks[at] = 0 }
   }
 
-  marks_below(steps, marks)
+  marks
 }

@@ -1,15 +1,16 @@
 // Pairs the operators of two plans. It makes the certain pairs first, and then guesses at the rest.
-import ./classes { classify, tables_below }
+import ./classes { classify, table_marks }
 import ./closest { Candidate, closest_pairs }
 import ./pairing { Doubt, Pairing }
 import ./plan { Plan }
-import ./steps { Step, fingerprint_of, marks_below, steps_of }
+import ./steps { Fingerprint, Step, fingerprint_of, marks_below, steps_of }
 
 pub fn match_plans(before: Plan, after: Plan) -> Pairing {
   steps = steps_of(before, after)
   titles = steps.map(step => step.operator.title())
-  tables = tables_below(steps)
-  classes = classify(steps, tables)
+  marks = table_marks(steps)
+  (classes, is_detached) = classify(steps, marks)
+  tables = marks_below(steps, marks, is_detached)
 
   var pairing = Pairing(before.size(), after.size())
   for _, group in unpaired_groups(pairing, steps, at => some(classes[at])) {
@@ -23,19 +24,25 @@ pub fn match_plans(before: Plan, after: Plan) -> Pairing {
   guess(edit pairing, steps, :moved, at => some((titles[at], tables[at])))
   guess(edit pairing, steps, :moved, at => some(titles[at]))
 
-  // These find a table that's read in another way, and a join that's done by another method.
+  // These find a table that's read in another way, and a join that's done by another method. A
+  // replaced join at the top of a subplan may have only detached inputs, so they count in the end.
   guess(edit pairing, steps, :replaced, at => steps[at].operator.table)
+  guess_joins(edit pairing, steps, tables)
+  guess_joins(edit pairing, steps, marks_below(steps, marks, List.filled(steps.size, false)))
+
+  doubt_changed_inputs(edit pairing, steps, is_detached)
+  pairing
+}
+
+fn guess_joins(edit pairing: Pairing, steps: [Step], tables: [Fingerprint]) {
   guess(edit pairing, steps, :replaced, at => {
     if steps[at].input_count > 1 and tables[at] != 0 { some(tables[at]) } else { none }
   })
-
-  doubt_changed_inputs(edit pairing, steps)
-  pairing
 }
 
 // The only Sort in each plan needn't be the same Sort. So a pair that has no table of its own is in
 // doubt unless the same paired sources feed both sides of it.
-fn doubt_changed_inputs(edit pairing: Pairing, steps: [Step]) {
+fn doubt_changed_inputs(edit pairing: Pairing, steps: [Step], is_detached: [Bool]) {
   first_after = pairing.forward.size
   var marks = List.filled(steps.size, u64(0))
   for before, partner in pairing.forward {
@@ -45,8 +52,9 @@ fn doubt_changed_inputs(edit pairing: Pairing, steps: [Step]) {
     marks[after] = fingerprint_of(before)
   }
 
-  sources = marks_below(steps, marks)
-  tables = marks_below(steps, steps.map(step => u64(Int(step.operator.table is not none))))
+  sources = marks_below(steps, marks, is_detached)
+  table_counts = steps.map(step => u64(Int(step.operator.table is not none)))
+  tables = marks_below(steps, table_counts, is_detached)
   for before in 0..first_after {
     position = pairing.forward[before] else continue
     after = first_after + position

@@ -3,6 +3,7 @@ import ./model { Model }
 import ./pairing { Doubt }
 import ./parse { parse }
 import ./ranking { Row, rank }
+import ./report { compare }
 
 // An operator that gives no time gets one loop that takes none.
 fn filled_in(sketch: Str) -> Text {
@@ -126,12 +127,13 @@ fn rows_by_id(before_model: Model, after_model: Model) -> List<Row> {
   })
 }
 
-// Returns a plan, and the same one with up to three insertions and its inputs shuffled.
+// Returns a plan, and the same one with up to three insertions, and its inputs and names shuffled.
 fn plan_and_edit(edit rng: Rng) -> (Model, Model) {
   before = Model.random(edit rng)
   var after = copy before
   for _ in 0..rng.below(4) { after.insert_step(edit rng) }
   after.swap_inputs(edit rng)
+  after.rename_subplans(edit rng)
   (before, after)
 }
 
@@ -179,5 +181,47 @@ test "a new reference to a subplan doesn't confuse the operators above it" {
   subplan = "\n@s:\n  Scan on b"
   before = "Join\n  Join\n    Scan on a\n    Result\n  @s"
   after = "Join\n  Join\n    Merge\n      Scan on a\n      @s\n    Result\n  @s"
-  expect origins(before + subplan, after + subplan) == "1, 2, new, 3, 4, 7"
+  renamed = (after + subplan).replace("@s", each("@s", "@t"))
+  expect origins(before + subplan, renamed) == "1, 2, new, 3, 4, 7"
+
+  // It's the same if the subplan was written in place until it got its second reference.
+  expect origins(before.replace("@s", "Scan on b"), renamed) == "1, 2, new, 3, 4, 5"
+}
+
+// A plan whose subplan is `branch`, and the same with a new reference to a subplan `later_branch`.
+fn origins_in_subplan(branch: Str, later_branch: Str) -> Text {
+  origins("Append\n  @s\n@s:\n{branch}", "Append\n  @t\n  Limit\n    @t\n@t:\n{later_branch}")
+}
+
+test "the operators in a subplan that has a new reference are still told apart" {
+  expect origins_in_subplan(
+    "  Join\n    Sort\n      Scan on a\n    Sort\n      Scan on b",
+    "  Join\n    Sort\n      Scan on b\n    Sort\n      Scan on a",
+  ) == "1, new, 4, 7, 8, 5, 6"
+  expect origins_in_subplan(
+    "  Hash Join\n    Scan on a\n    Scan on b",
+    "  Nested Loop\n    Scan on a\n    Scan on b",
+  ) == "1, new, 4 replaced, 5, 6"
+}
+
+test "a new reference is noticed below more routes than can be counted" {
+  doublings = List.filled_by(70, at => "@s{at}:\n  Fork\n    @s{at + 1}\n    @s{at + 1}\n").join("")
+  start = "Append\n  @s0\n{doublings}@s70:\n  Sort\n    Sort\n"
+  finish = "\n    @last\n@last:\n  Scan on b"
+  before = start + "      Scan on a" + finish
+  after = start + "      Fork\n        Sort\n          Scan on a\n        @last" + finish
+  pairing = match_plans(parse(filled_in(before)), parse(filled_in(after)))
+  for at in [71, 72] {
+    expect pairing.forward[at] == at or pairing.doubt(:before, at) == :alike
+  }
+}
+
+test "renaming subplans changes nothing in the report" (seed: u64) {
+  var rng = random.new(seed)
+  (before, after) = plan_and_edit(edit rng)
+  var renamed = copy after
+  renamed.rename_subplans(edit rng)
+  earlier = parse(before.write().text())
+  expect compare(earlier, parse(renamed.write().text()))
+    == compare(earlier, parse(after.write().text()))
 }

@@ -12,8 +12,9 @@ const max_subplans = 3
 
 type Input { id: Int, loops: Int }
 
-// An operator's id is its position in `operators`, which no edit changes.
-pub data Made { title: Text, loops: Int, own: Int, inputs: List<Input> = [] }
+// An operator's id is its position in `operators`, which no edit changes. `subplan` is the number
+// in the name that it's referred to by, if it's shared.
+pub data Made { title: Text, loops: Int, own: Int, subplan: Int, inputs: List<Input> = [] }
 pub data Model { operators: List<Made> = [], top: Int = 0 }
 
 pub fn Model.random(edit rng: Rng) -> Model {
@@ -31,7 +32,8 @@ pub fn Model.random(edit rng: Rng) -> Model {
 }
 
 fn Model.add(edit self, edit rng: Rng, titles: [Text], loops: Int) -> Int {
-  @operators.push(Made { title: titles[rng.below(titles.size)], loops, own: random_time(edit rng) })
+  title = titles[rng.below(titles.size)]
+  @operators.push(Made { title, loops, own: random_time(edit rng), subplan: @operators.size })
   @operators.size - 1
 }
 
@@ -46,12 +48,14 @@ fn Model.share_a_branch(edit self, edit rng: Rng) {
   @operators[rng.below(id)].inputs.push(Input { id, loops: 1 })
 }
 
-// Puts a new operator above the top or above any input. It may be a join with a new scan, or with a
-// subplan that has run already.
+// Puts a new operator above the top, above any input or at the top of a subplan. It may be a join
+// with a new scan, or with any branch that has run already.
 pub fn Model.insert_step(edit self, edit rng: Rng) {
   parent = rng.below(@operators.size)
   id = @add(edit rng, names, 1)
-  if @operators[parent].inputs.is_empty() {
+  if @is_shared(parent) and rng.below(2) == 0 {
+    @insert_in_subplan(id, parent)
+  } else if @operators[parent].inputs.is_empty() {
     @operators[id].inputs.push(Input { id: @top, loops: 1 })
     @top = id
   } else {
@@ -66,9 +70,21 @@ pub fn Model.insert_step(edit self, edit rng: Rng) {
   }
 
   other = rng.below(@operators.size)
-  if @is_shared(other) and not @reaches(other, id) {
+  if (@is_shared(other) or rng.below(4) == 0) and not @reaches(other, id) {
     @operators[id].inputs.push(Input { id: other, loops: 0 })
   }
+}
+
+fn Model.insert_in_subplan(edit self, id: Int, old_top: Int) {
+  for edit made in @operators {
+    for edit input in made.inputs {
+      if input.id == old_top { input.id = id }
+    }
+  }
+
+  loops = @operators[old_top].loops
+  @operators[id].loops = loops
+  @operators[id].inputs.push(Input { id: old_top, loops })
 }
 
 fn Model.reaches(self, from: Int, to: Int) -> Bool {
@@ -77,6 +93,13 @@ fn Model.reaches(self, from: Int, to: Int) -> Bool {
 
 pub fn Model.swap_inputs(edit self, edit rng: Rng) {
   for edit made in @operators { rng.shuffle(edit made.inputs) }
+}
+
+// A subplan may get a name that's new, or one that another had.
+pub fn Model.rename_subplans(edit self, edit rng: Rng) {
+  var numbers = List.filled_by(@operators.size, id => Int(id))
+  rng.shuffle(edit numbers)
+  for id, number in numbers { @operators[id].subplan = number }
 }
 
 pub fn Model.change_times(edit self, edit rng: Rng) {
@@ -102,7 +125,7 @@ pub fn Model.write(self) -> Written {
   @write_branch(edit written, @top, "")
   for id in 0..@operators.size {
     if not @is_shared(id) { continue }
-    written.lines.push("@s{id}:")
+    written.lines.push("@s{@operators[id].subplan}:")
     @write_branch(edit written, id, "  ")
   }
 
@@ -115,7 +138,7 @@ fn Model.write_branch(self, edit written: Written, id: Int, indent: Str) {
   written.ids[written.lines.size] = id
   for input in made.inputs {
     if @is_shared(input.id) {
-      written.lines.push("{indent}  @s{input.id} loops={input.loops}")
+      written.lines.push("{indent}  @s{@operators[input.id].subplan} loops={input.loops}")
     } else {
       @write_branch(edit written, input.id, "{indent}  ")
     }

@@ -22,7 +22,6 @@ pub fn parse(file: [u8]) -> Plan {
     }
 
     name = tree.name else continue
-    nodes[top].subplan = name
     nodes[top].calls = calls_to.get(name)
       else fail Refusal { line: tree.line, problem: :unused_subplan }
     if not nodes[top].loops_add_up() { fail Refusal { line: tree.line, problem: :loops_mismatch } }

@@ -49,15 +49,32 @@ test "guesses, estimates and negative times are marked and explained" {
 
     change  own before  own after  loops  lines  match                operator   notes
     -3.000       3.000          -  1      4/-    removed (uncertain)  Read       alike, estimated
-    +1.000      -1.000      0.000  1      1/1    uncertain            Append     moved, negative
+    +1.000      -1.000      0.000  1      1/1    matched              Append     negative
     +1.000       9.000     10.000  1      2/2    uncertain            Read       alike, estimated
      0.000       8.000      8.000  1      7/3    matched              Scan on a
 
     alike: the plans' shapes don't tell it from others like it, so loops and times chose
-    moved: it has the same name and table, but its inputs or its place changed
     estimated: a plan doesn't say how much of a shared subplan it ran
     negative: its children total more than it does, as after rounding or parallel work
     """)
+}
+
+test "an operator over other data is marked and explained" {
+  before = "Sort loops=1 time=3\n  Scan on a loops=1 time=2"
+  expect_report(
+    before,
+    "Sort loops=1 time=9\n  Scan on b loops=1 time=5",
+    """
+      Total: 3.000 -> 9.000 (+6.000). All times are in milliseconds.
+
+      change  own before  own after  loops  lines  match      operator   notes
+      +5.000           -      5.000  1      -/2    new        Scan on b
+      +3.000       1.000      4.000  1      1/1    uncertain  Sort       moved
+      -2.000       2.000          -  1      2/-    removed    Scan on a
+
+      moved: it has the same name and table, but its inputs or its place changed
+      """,
+  )
 }
 
 test "a change of less than a microsecond isn't rounded away" {

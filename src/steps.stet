@@ -16,29 +16,17 @@ pub data Step {
 
 // The earlier plan's steps come first.
 pub fn steps_of(before: Plan, after: Plan) -> List<Step> {
-  detached = subplans_with_changed_references(before, after)
   var steps = List<Step>()
-  add_steps(edit steps, before, :before, detached)
-  add_steps(edit steps, after, :after, detached)
+  add_steps(edit steps, before, :before)
+  add_steps(edit steps, after, :after)
   steps
 }
 
-// A new reference puts old operators below others that they weren't below, and there's no telling
-// it from the old references. So the top of such a subplan is treated as having no callers.
-fn subplans_with_changed_references(before: Plan, after: Plan) -> Set<Text> {
-  earlier = Map.of_pairs(before.nodes.filter_map(node => (try node.subplan, node.calls.size)))
-  Set.of(after.nodes.filter_map(node => {
-    name = try node.subplan
-    if (try earlier.get(name)) != node.calls.size { some(name) } else { none }
-  }))
-}
-
-fn add_steps(edit steps: List<Step>, plan: Plan, side: Side, detached: Set<Text>) {
+fn add_steps(edit steps: List<Step>, plan: Plan, side: Side) {
   top = steps.size
   for position, node in plan.nodes {
-    var callers = node.calls.map(call => Size(top + call.caller))
+    callers = node.calls.map(call => Size(top + call.caller))
     for caller in callers { steps[caller].input_count += 1 }
-    if node.subplan is some(name) and detached.has(name) { callers.clear() }
     steps.push(Step { side, position, operator: node.operator, own: plan.own[position], callers })
   }
 }
@@ -49,10 +37,12 @@ pub type Fingerprint = u64
 
 pub fn fingerprint_of(number: Size) -> Fingerprint { splitmix.mix(u64(number) + 1) }
 
-// For each step, combines the marks of all that it runs, directly or not.
-pub fn marks_below(steps: [Step], marks: [Fingerprint]) -> List<Fingerprint> {
+// For each step, combines the marks of all that it runs, directly or not. Here and in
+// `marks_above`, a detached step is treated as having no callers.
+pub fn marks_below(steps: [Step], marks: [Fingerprint], is_detached: [Bool]) -> List<Fingerprint> {
   var below = List.filled(steps.size, u64(0))
   for at, step in reverse steps {
+    if is_detached[at] { continue }
     for caller in step.callers { below[caller] = below[caller] +% below[at] +% marks[at] }
   }
 
@@ -60,9 +50,10 @@ pub fn marks_below(steps: [Step], marks: [Fingerprint]) -> List<Fingerprint> {
 }
 
 // For each step, combines the marks of all that run it, directly or not.
-pub fn marks_above(steps: [Step], marks: [Fingerprint]) -> List<Fingerprint> {
+pub fn marks_above(steps: [Step], marks: [Fingerprint], is_detached: [Bool]) -> List<Fingerprint> {
   var above = List.filled(steps.size, u64(0))
   for at, step in steps {
+    if is_detached[at] { continue }
     for caller in step.callers { above[at] = above[at] +% above[caller] +% marks[caller] }
   }
 
