@@ -1,0 +1,96 @@
+// Moves surpluses along links to the places that are short. It's a maximum flow, by pushing and
+// relabeling. The one in lib/graph only takes 32-bit amounts, which is about four seconds.
+import ./nanos { Nanos }
+
+// A link carries any amount from its first place to its second.
+pub type Link = (Size, Size)
+
+// `carried` has an amount for each link. `can_unload` says, for each place, whether more could
+// still be moved from there to one that's short. No such place has any surplus left.
+pub data Transport { carried: List<Nanos>, can_unload: List<Bool> }
+
+// A link as one of its ends sees it. What a link has carried can be sent back.
+type Exit { link: Size, to: Size, is_forward: Bool }
+
+type Network { surplus: List<Nanos>, exits: List<List<Exit>>, carried: List<Nanos> }
+
+// A place is short if its surplus is below zero.
+pub fn transport(take surplus: List<Nanos>, links: [Link]) -> Transport {
+  var exits = List.filled(surplus.size, List<Exit>())
+  for link, (from, to) in links {
+    exits[from].push(Exit { link, to, is_forward: true })
+    exits[to].push(Exit { link, to: from, is_forward: false })
+  }
+
+  var network = Network { surplus, exits, carried: List.filled(links.size, i128(0)) }
+  loop {
+    heights = network.distances_to_shortage()
+    if not network.run_downhill(heights) {
+      return Transport { carried: network.carried, can_unload: heights.map(it => it != no_way) }
+    }
+  }
+}
+
+const no_way = Int.max_value()
+
+fn Network.distances_to_shortage(self) -> List<Int> {
+  var distances = List.filled(@surplus.size, no_way), queue = Deque<Size>()
+  for place, amount in @surplus {
+    if amount >= 0 { continue }
+    distances[place] = 0
+    queue.push_back(place)
+  }
+
+  while queue.pop_front() is some(place) {
+    for exit in @exits[place] {
+      can_come_back = not exit.is_forward or @carried[exit.link] > 0
+      if not can_come_back or distances[exit.to] != no_way { continue }
+      distances[exit.to] = distances[place] + 1
+      queue.push_back(exit.to)
+    }
+  }
+
+  distances
+}
+
+// Pushes each surplus to lower places, from the highest down, so that those on one path merge.
+// Returns false if there was none to push.
+fn Network.run_downhill(edit self, take heights: List<Int>) -> Bool {
+  var waiting = Heap<(Int, Size)>(), was_raised = List.filled(heights.size, false)
+  for place, height in heights {
+    if @surplus[place] > 0 and height != no_way { waiting.push((height, place), is_higher) }
+  }
+
+  if waiting.is_empty() { return false }
+  while waiting.pop(is_higher) is some((height, place)) {
+    for at in 0..@exits[place].size {
+      exit = @exits[place][at]
+      if heights[exit.to] >= height { continue }
+      had_none = @surplus[exit.to] <= 0
+      @push(place, exit)
+      if had_none and @surplus[exit.to] > 0 { waiting.push((heights[exit.to], exit.to), is_higher) }
+    }
+
+    // Raising lets a surplus fill a row of shortages in one round. Doing it only once keeps one
+    // that's trapped from going back and forth.
+    if @surplus[place] == 0 or was_raised[place] { continue }
+    lowest = @exits[place].filter(exit => @is_open(exit)).map(exit => heights[exit.to]).min()
+    if lowest is some(neighbor) and neighbor != no_way {
+      (heights[place], was_raised[place]) = (neighbor + 1, true)
+      waiting.push((heights[place], place), is_higher)
+    }
+  }
+
+  true
+}
+
+fn is_higher(a: (Int, Size), b: (Int, Size)) -> Bool { a > b }
+
+fn Network.is_open(self, exit: Exit) -> Bool { exit.is_forward or @carried[exit.link] > 0 }
+
+fn Network.push(edit self, place: Size, exit: Exit) {
+  amount = if exit.is_forward { @surplus[place] } else { min(@surplus[place], @carried[exit.link]) }
+  @carried[exit.link] += if exit.is_forward { amount } else { -amount }
+  @surplus[place] -= amount
+  @surplus[exit.to] += amount
+}
