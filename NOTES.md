@@ -20,12 +20,17 @@
 5. Inserting a step or swapping a join's inputs never makes an unchanged operator look new.
 6. A match that's a guess is marked as uncertain.
 7. Bad indentation is refused with its line number, and never read as some other tree.
+8. A reference pays for the loops that it ran. Where that's estimated, the rows say so, and own times
+   go no further below zero in all than every split would take them.
 
 ## Other rules that a user would notice
 - Times are exact, and never rounded. One with more than six decimal places is refused, and so is an
   operator's total of more than 2^63 - 1 nanoseconds (292 years).
 - The report shows three decimal places, or six if any own time needs them. Unchanged operators are
   listed too, and a slowdown comes before a speedup of the same size.
+- An estimate is in whole microseconds, unless its subplans' or callers' times are finer. The odd
+  ones go to the callers with the most room, and among equals to those that come first. So swapping
+  two such callers can move a microsecond between them. Callers with no room at all share evenly.
 - A name or a table may be several words, and case matters. The first word `on` begins the table,
   and the first word with `=` begins the fields. A name can't begin with `@` or `#`.
 - Files are UTF-8, and may have a byte-order mark and CR LF line ends. Only the first fault is

@@ -1,6 +1,7 @@
 // Says whose own time an operator's total comes out of. Most operators have one caller, which pays
 // for all of it. The top of a subplan may have several, which pay for it once between them.
-import ./nanos { Nanos, per_microsecond }
+import ./estimates { Debt }
+import ./nanos { Nanos }
 import ./operator { Loops, Operator }
 
 // A place that runs an operator. `caller` is a position in the plan. `loops` is how many of the
@@ -79,32 +80,30 @@ pub fn Node.known_charges(self) -> List<Charge> {
   charges
 }
 
-// The rest of the charges. `room` is what's left of each total in the plan after the known ones.
-pub fn Node.estimated_charges(self, room: [Nanos]) -> List<Charge> {
+pub fn Node.debt(self) -> Debt {
+  Debt { time: @estimated_time(), callers: @estimated_callers() }
+}
+
+// The rest of the charges. `shares` is the estimate for this node's debt.
+pub fn Node.estimated_charges(self, shares: [Nanos]) -> List<Charge> {
   claim result.sum(charge => charge.time) == @estimated_time()
   claim every caller: Size {
     if not is_shared_by(self, caller) { charged_to(result, caller) == 0 }
   }
 
-  split(@time_left(), @estimated_callers(), room)
+  split(@time_left(), @estimated_callers(), shares)
 }
 
-// Splits a time in proportion to the room that each caller has for it. An even split would charge a
-// caller for more than it took, whenever the other did most of the work.
-fn split(time: Nanos, callers: [Size], room: [Nanos]) -> List<Charge> {
+// The last caller takes what's left, so the whole is charged once whatever the estimate was.
+fn split(time: Nanos, callers: [Size], shares: [Nanos]) -> List<Charge> {
   claim result.sum(charge => charge.time) == if callers.is_empty() { 0 } else { time }
   claim every charge in result { callers.has(charge.caller) }
 
-  // The sort keeps the rounding from depending on the order of a join's inputs.
-  weighted = callers.map(caller => (max(room[caller], 1), caller)).sorted()
-  var charges = List<Charge>()
-  var time_left = time, weight_left = weighted.sum(((weight, _)) => weight)
-  for at, (weight, caller) in weighted {
-    exact = time_left * weight / weight_left
-    share = if at == weighted.size - 1 { time_left } else { exact - exact % per_microsecond }
+  var charges = List<Charge>(), time_left = time
+  for at, caller in callers {
+    share = if at == callers.size - 1 { time_left } else { shares[at] }
     charges.push(Charge { caller, time: share })
     time_left -= share
-    weight_left -= weight
   }
 
   charges

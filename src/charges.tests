@@ -1,3 +1,4 @@
+import ./estimates { estimate }
 import ./nanos { Nanos }
 import ./operator { Loops, Operator }
 
@@ -9,7 +10,7 @@ fn called(loops: List<Loops?>) -> Node {
 
 fn paid(node: Node, room: List<Nanos>) -> List<Nanos> {
   var times = List.filled(room.size, i128(0))
-  for charge in node.known_charges() + node.estimated_charges(room) {
+  for charge in node.known_charges() + node.estimated_charges(estimate([node.debt()], room)[0]) {
     times[charge.caller] += charge.time
   }
 

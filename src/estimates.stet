@@ -6,7 +6,7 @@
 // below zero if no split could avoid that, and the order of the references doesn't choose who pays.
 import graph
 import ./nanos { Nanos, per_microsecond }
-import ./transport { Link, transport }
+import ./transport { Link, Transport, transport }
 
 // The time in a subplan that isn't accounted for, and the operators that may have spent it.
 pub data Debt { time: Nanos, callers: List<Size> }
@@ -22,11 +22,11 @@ pub fn estimate(debts: [Debt], room: [Nanos]) -> List<List<Nanos>> {
   while unsettled.pop() is some(group) {
     times = group.debts.map(debt => debts[debt].time)
     due = in_proportion(times, group.callers.map(caller => max(room[caller], 0)))
-    paid = transport(times + due.map(time => -time), group.links)
+    paid = group.pay(times, due)
     if paid.can_unload.has(true) {
       unsettled.append(connected_groups(group.parted(paid.can_unload)))
     } else {
-      for link, share in group.shares { shares[share.debt][share.at] = paid.carried[link] }
+      for at, share in group.shares { shares[share.debt][share.at] = paid.carried[at] }
     }
   }
 
@@ -36,8 +36,8 @@ pub fn estimate(debts: [Debt], room: [Nanos]) -> List<List<Nanos>> {
 // One caller's part in one debt. `at` is its position among the debt's callers.
 type Share { debt: Size, at: Size, caller: Size }
 
-// Each share has a link from its debt to its caller. Links count the debts, and then the callers.
-type Group { shares: List<Share>, debts: List<Size>, callers: List<Size>, links: List<Link> }
+// `ends` has each share's debt and caller, as positions in `debts + callers`.
+type Group { shares: List<Share>, debts: List<Size>, callers: List<Size>, ends: List<(Size, Size)> }
 
 fn Group.of(take shares: List<Share>) -> Group {
   var debts = Map<Size, Size>(), callers = Map<Size, Size>()
@@ -46,15 +46,21 @@ fn Group.of(take shares: List<Share>) -> Group {
     _ = callers.get_or_insert(share.caller, callers.size)
   }
 
-  links = shares.map(share => (debts[share.debt], Size(debts.size + callers[share.caller])))
-  Group { shares, debts: debts.keys(), callers: callers.keys(), links }
+  ends = shares.map(share => (debts[share.debt], Size(debts.size + callers[share.caller])))
+  Group { shares, debts: debts.keys(), callers: callers.keys(), ends }
+}
+
+// Tries to have each caller pay just what's due from it.
+fn Group.pay(self, times: [Nanos], due: [Nanos]) -> Transport {
+  links = @ends.map(((from, to)) => Link { from, to, capacity: due[to - times.size] })
+  transport(times + due.map(time => -time), links)
 }
 
 // Leaves out the shares that would add to callers who are overloaded by their other debts.
 fn Group.parted(self, can_unload: [Bool]) -> List<Share> {
   var kept = List<Share>()
-  for link, (debt, caller) in @links {
-    if can_unload[debt] == can_unload[caller] { kept.push(@shares[link]) }
+  for at, (debt, caller) in @ends {
+    if can_unload[debt] == can_unload[caller] { kept.push(@shares[at]) }
   }
 
   kept
@@ -63,9 +69,9 @@ fn Group.parted(self, can_unload: [Bool]) -> List<Share> {
 fn connected_groups(take shares: List<Share>) -> List<Group> {
   whole = Group.of(shares)
   var sets = graph.UnionFind(), groups = Map<Size, List<Share>>()
-  for (debt, caller) in whole.links { _ = sets.union(debt, caller) }
-  for link, (debt, _) in whole.links {
-    groups.get_or_insert(sets.find(debt), []).push(whole.shares[link])
+  for (debt, caller) in whole.ends { _ = sets.union(debt, caller) }
+  for at, (debt, _) in whole.ends {
+    groups.get_or_insert(sets.find(debt), []).push(whole.shares[at])
   }
 
   groups.map((_, members) => Group.of(members))

@@ -10,7 +10,8 @@ const scans: List<Text> = ["Scan on a", "Scan on a", "Scan on b", "Result"]
 const time_unit = 1_024_000
 const max_subplans = 3
 
-type Input { id: Int, loops: Int }
+// A silent input is a reference that doesn't give its loops, if it's to a subplan.
+type Input { id: Int, loops: Int, is_silent: Bool = false }
 
 // An operator's id is its position in `operators`, which no edit changes. `subplan` is the number
 // in the name that it's referred to by, if it's shared.
@@ -40,7 +41,7 @@ fn Model.add(edit self, edit rng: Rng, titles: [Text], loops: Int) -> Int {
 fn random_time(edit rng: Rng) -> Int { rng.below(5) * time_unit }
 
 // Moves one of a branch's loops to a second caller. A lower id keeps that from making a cycle.
-fn Model.share_a_branch(edit self, edit rng: Rng) {
+pub fn Model.share_a_branch(edit self, edit rng: Rng) {
   edit inputs = @operators[rng.below(@operators.size)].inputs
   at = inputs.find_where(input => input.loops > 0) else return
   inputs[at].loops -= 1
@@ -102,6 +103,22 @@ pub fn Model.rename_subplans(edit self, edit rng: Rng) {
   for id, number in numbers { @operators[id].subplan = number }
 }
 
+pub fn Model.leave_out_loops(edit self, edit rng: Rng) {
+  for edit made in @operators {
+    for edit input in made.inputs { input.is_silent = rng.below(4) > 0 }
+  }
+}
+
+// Whether this operator and another both leave out the loops of one subplan, and some are left.
+pub fn Model.has_open_share(self, id: Int) -> Bool {
+  @operators[id].inputs.any(mine => {
+    silent = @operators.map(made => made.inputs.filter(it => it.id == mine.id and it.is_silent))
+    mine.is_silent
+      and silent.count(inputs => not inputs.is_empty()) > 1
+      and silent.any(inputs => inputs.any(input => input.loops * @per_loop(input.id) > 0))
+  })
+}
+
 pub fn Model.change_times(edit self, edit rng: Rng) {
   for edit made in @operators { made.own = random_time(edit rng) }
 }
@@ -138,7 +155,8 @@ fn Model.write_branch(self, edit written: Written, id: Int, indent: Str) {
   written.ids[written.lines.size] = id
   for input in made.inputs {
     if @is_shared(input.id) {
-      written.lines.push("{indent}  @s{@operators[input.id].subplan} loops={input.loops}")
+      loops = if input.is_silent { "" } else { " loops={input.loops}" }
+      written.lines.push("{indent}  @s{@operators[input.id].subplan}{loops}")
     } else {
       @write_branch(edit written, input.id, "{indent}  ")
     }

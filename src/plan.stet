@@ -1,5 +1,6 @@
 // A plan, and the own time of each of its operators.
 import ./charges { Charge, Node, charged_to, is_shared_by, total_as_child }
+import ./estimates { estimate }
 import ./nanos { Nanos }
 
 pub type Plan {
@@ -33,6 +34,8 @@ pub fn Plan.new(take nodes: List<Node>) -> Plan {
   }
 
   room = room_for_estimates(nodes)
+  debts = nodes.map(node => node.debt())
+  shares = estimate(debts, room)
   var own = copy room
   for next in 1..nodes.size {
     invariant own.sum() == room.sum() - nodes[1..next].sum(node => node.estimated_time())
@@ -40,10 +43,10 @@ pub fn Plan.new(take nodes: List<Node>) -> Plan {
       if shares_nothing(nodes, at) { own[at] == room[at] }
     }
 
-    deduct(edit own, nodes[next].estimated_charges(room))
+    deduct(edit own, nodes[next].estimated_charges(shares[next]))
   }
 
-  estimated = Set.of(nodes.flat_map(node => node.estimated_callers()))
+  estimated = Set.of(debts.flat_map(debt => debt.callers))
   Plan { nodes, own, estimated }
 }
 

@@ -57,6 +57,25 @@ test "a subplan is counted once when its callers' shares are estimated" {
   expect parse(plan).estimated == Set.of([1, 2])
 }
 
+test "a caller of two subplans isn't charged more than it took, if others have room" {
+  plan = """
+    Append loops=1 time=210
+      X loops=1 time=100
+        @s
+        @t
+      Y loops=1 time=100
+        @s
+      Z loops=1 time=10
+        @t
+    @s:
+      Scan on a loops=1 time=100
+    @t:
+      Scan on b loops=1 time=100
+    """
+  expect own_times(plan) == "0.000 4.761 4.762 0.477 100.000 100.000"
+  expect parse(plan).estimated == Set.of([1, 2, 3])
+}
+
 test "own times are the ones that a plan was made from" (seed: u64) {
   var rng = random.new(seed)
   model = Model.random(edit rng)
@@ -65,5 +84,23 @@ test "own times are the ones that a plan was made from" (seed: u64) {
   expect plan.size() == model.operators.size
   for at, node in plan.nodes {
     expect plan.own[at] == model.operators[written.ids[node.operator.line]].own
+  }
+}
+
+// The model's own times are never below zero, so there's always a split that leaves none there.
+test "where loops are left out, own times are right or marked, and none is below zero" (seed: u64) {
+  var rng = random.new(seed)
+  for _ in 0..10 {
+    var model = Model.random(edit rng)
+    for _ in 0..rng.below(8) { model.share_a_branch(edit rng) }
+    model.leave_out_loops(edit rng)
+    written = model.write()
+    plan = parse(written.text())
+    for at, node in plan.nodes {
+      id = written.ids[node.operator.line]
+      expect plan.own[at] >= 0
+      expect plan.estimated.has(at) == model.has_open_share(id)
+      if not plan.estimated.has(at) { expect plan.own[at] == model.operators[id].own }
+    }
   }
 }

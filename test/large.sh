@@ -21,6 +21,7 @@ check_shape() {
   sed -n 4p out | grep -Eq '^\+7\.000 .* new +Limit$' || { echo "$1: $(head -5 out)"; exit 1; }
   unchanged=$(grep -Ec '^ 0\.000 .* (matched|uncertain) ' out)
   [ "$unchanged" = "$2" ] || { echo "$1: $unchanged of $2 operators are unchanged"; exit 1; }
+  if grep -m 1 negative out; then echo "$1: an own time is below zero"; exit 1; fi
 }
 
 check_shape partitions 100001 'BEGIN {
@@ -46,4 +47,29 @@ check_shape subplans 20001 'BEGIN {
     print "@s" i ":"; op(1, "Join", 20001 - i)
     if (i < 20000) { print "    @s" (i + 1); print "    @s" (i + 1) " loops=0" }
   }
+}'
+
+# No reference gives its loops. Each Read shares a subplan with the next, and the first half have too
+# little room, so their excess has to be passed a long way along the row.
+check_shape row_of_estimates 40002 'BEGIN {
+  top(2010101); op(0, "Append", 2010101)
+  for (i = 0; i <= 20000; i++) {
+    op(1, "Read on r" i, i < 10000 ? 99.999 : 100.002)
+    if (i > 0) print indent[2 + lowered] "@s" i
+    if (i < 20000) print indent[2 + lowered] "@s" (i + 1)
+  }
+  lowered = 0
+  for (i = 1; i <= 20000; i++) { print "@s" i ":"; op(1, "Scan on t" i, 100) }
+}'
+
+# Every Read shares one large subplan with all the rest, and a small one with the Append.
+check_shape hubs_of_estimates 40002 'BEGIN {
+  top(9000000); op(0, "Append", 9000000)
+  for (i = 1; i <= 20000; i++) {
+    op(1, "Read on r" i, 50 + i % 97); print indent[2 + lowered] "@all"
+    print indent[2 + lowered] "@s" i; print indent[1 + lowered] "@s" i
+  }
+  lowered = 0
+  print "@all:"; op(1, "Scan on a", 1000000)
+  for (i = 1; i <= 20000; i++) { print "@s" i ":"; op(1, "Scan on t" i, 100) }
 }'
