@@ -29,17 +29,51 @@ pub spec fn total_as_child(node: Node, parent: Int) -> Int {
   if is_child { node.operator.per_loop * node.operator.loops } else { 0 }
 }
 
+spec fn loops_given_by(node: Node, caller: Int) -> Int {
+  node.calls.sum(call => if call.caller == caller { call.loops else 0 } else { 0 })
+}
+
+// The time of the node's loops that no call says it ran.
+spec fn unclaimed_time(node: Node) -> Int {
+  (node.operator.loops - node.calls.sum(call => call.loops else 0)) * node.operator.per_loop
+}
+
+spec fn is_silent(node: Node, caller: Int) -> Bool {
+  any call in node.calls { call.caller == caller and call.loops is none }
+}
+
+spec fn is_another_silent(node: Node, caller: Int) -> Bool {
+  any call in node.calls { call.caller != caller and call.loops is none }
+}
+
+// What the plan says that `caller` spent in the node: the loops that it gives, and the rest of them
+// if it's the only operator that leaves them out.
+pub spec fn known_time(node: Node, caller: Int) -> Int {
+  takes_rest = is_silent(node, caller) and not is_another_silent(node, caller)
+  loops_given_by(node, caller) * node.operator.per_loop
+    + if takes_rest { unclaimed_time(node) } else { 0 }
+}
+
+// The time in the node that either `caller` or some other operator may have spent.
+pub spec fn open_time(node: Node, caller: Int) -> Int {
+  if is_silent(node, caller) and is_another_silent(node, caller) { unclaimed_time(node) } else { 0 }
+}
+
 // Returns whether each of the operator's loops can be put down to exactly one call.
 pub fn Node.loops_add_up(self) -> Bool {
   if @calls.any(call => call.loops is none) { @loops_left() >= 0 } else { @loops_left() == 0 }
 }
 
 fn Node.loops_left(self) -> i128 {
+  claim result == @operator.loops - @calls.sum(call => call.loops else 0)
+
   i128(@operator.loops) - @calls.sum(call => i128(call.loops else 0))
 }
 
 // The callers whose shares the plan leaves open, which can only be estimated.
 pub fn Node.estimated_callers(self) -> List<Size> {
+  claim every caller: Size { result.has(caller) == (open_time(self, caller) > 0) }
+
   callers = @silent_callers()
   if callers.size > 1 and @time_left() > 0 { callers } else { [] }
 }
@@ -50,6 +84,9 @@ fn Node.silent_callers(self) -> List<Size> {
   claim every caller in result {
     any call in @calls { call.caller == caller }
   }
+
+  claim every caller: Size { result.has(caller) == is_silent(self, caller) }
+  claim every caller in result { (result.size > 1) == is_another_silent(self, caller) }
 
   Set.of(@calls.filter(call => call.loops is none).map(call => call.caller)).keys()
 }
@@ -68,8 +105,16 @@ pub fn Node.known_charges(self) -> List<Charge> {
     if not is_shared_by(self, caller) { charged_to(result, caller) == total_as_child(self, caller) }
   }
 
+  claim every caller: Size { charged_to(result, caller) == known_time(self, caller) }
+
   var charges = List<Charge>()
   for at, call in @calls {
+    invariant every caller: Size {
+      charged_to(charges, caller)
+        == @calls[..at].sum(done => if done.caller == caller { done.loops else 0 } else { 0 })
+          * @operator.per_loop
+    }
+
     invariant charges.sum(charge => charge.time)
       == @calls[..at].sum(done => i128(done.loops else 0)) * @operator.per_loop
 
@@ -81,6 +126,8 @@ pub fn Node.known_charges(self) -> List<Charge> {
 }
 
 pub fn Node.debt(self) -> Debt {
+  claim every caller: Size { result.callers.has(caller) == (open_time(self, caller) > 0) }
+
   Debt { time: @estimated_time(), callers: @estimated_callers() }
 }
 
@@ -91,17 +138,30 @@ pub fn Node.estimated_charges(self, shares: [Nanos]) -> List<Charge> {
     if not is_shared_by(self, caller) { charged_to(result, caller) == 0 }
   }
 
+  claim every caller: Size {
+    0 <= charged_to(result, caller) <= max(open_time(self, caller), 0)
+  }
+
   split(@time_left(), @estimated_callers(), shares)
 }
 
-// The last caller takes what's left, so the whole is charged once whatever the estimate was.
+// Nobody gets more than is left, and the last caller takes the rest. So the claims hold whatever
+// the estimate was, and its method needs no proof.
 fn split(time: Nanos, callers: [Size], shares: [Nanos]) -> List<Charge> {
+  require callers.is_empty() or time >= 0
   claim result.sum(charge => charge.time) == if callers.is_empty() { 0 } else { time }
   claim every charge in result { callers.has(charge.caller) }
+  claim every caller: Size {
+    0 <= charged_to(result, caller) <= if callers.has(caller) { time } else { 0 }
+  }
 
   var charges = List<Charge>(), time_left = time
   for at, caller in callers {
-    share = if at == callers.size - 1 { time_left } else { shares[at] }
+    invariant charges.sum(charge => charge.time) == time - time_left
+    invariant callers.is_empty() or (time_left >= 0 and (at < callers.size or time_left == 0))
+    invariant every payer: Size { 0 <= charged_to(charges, payer) <= time - time_left }
+
+    share = if at == callers.size - 1 { time_left } else { shares[at].clamp(0, time_left) }
     charges.push(Charge { caller, time: share })
     time_left -= share
   }

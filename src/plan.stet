@@ -1,6 +1,6 @@
 // A plan, and the own time of each of its operators.
-import ./charges { Charge, Node, charged_to, is_shared_by, total_as_child }
-import ./estimates { estimate }
+import ./charges { Charge, Node, charged_to, is_shared_by, known_time, open_time, total_as_child }
+import ./estimates { Debt, estimate }
 import ./nanos { Nanos }
 
 pub type Plan {
@@ -33,6 +33,23 @@ pub fn Plan.new(take nodes: List<Node>) -> Plan {
     }
   }
 
+  // An own time is marked as an estimate just when the plan leaves one of its shares open.
+  claim every at in 0..result.nodes.size {
+    result.estimated.has(at) == any node in result.nodes { open_time(node, at) > 0 }
+  }
+
+  // Any other operator pays for just the loops that it ran, of shared subplans too.
+  claim every at in 0..result.nodes.size {
+    if not result.estimated.has(at) { result.own[at] == room_of(result.nodes, at) }
+  }
+
+  // An estimate never gives time back, or charges for loops that the plan puts down to others.
+  claim every at in 0..result.nodes.size {
+    0
+      <= room_of(result.nodes, at) - result.own[at]
+      <= result.nodes.sum(node => max(open_time(node, at), 0))
+  }
+
   room = room_for_estimates(nodes)
   debts = nodes.map(node => node.debt())
   shares = estimate(debts, room)
@@ -43,15 +60,41 @@ pub fn Plan.new(take nodes: List<Node>) -> Plan {
       if shares_nothing(nodes, at) { own[at] == room[at] }
     }
 
+    invariant every at in 0..nodes.size {
+      0 <= room[at] - own[at] <= nodes[..next].sum(node => max(open_time(node, at), 0))
+    }
+
     deduct(edit own, nodes[next].estimated_charges(shares[next]))
   }
 
-  estimated = Set.of(debts.flat_map(debt => debt.callers))
+  estimated = all_callers(debts)
+  prove every at, node in nodes {
+    every caller: Size {
+      debts[at].callers.has(caller) == (open_time(node, caller) > 0)
+    }
+  }
+
   Plan { nodes, own, estimated }
+}
+
+fn all_callers(debts: [Debt]) -> Set<Size> {
+  claim every caller: Size {
+    result.has(caller) == any debt in debts { debt.callers.has(caller) }
+  }
+
+  var callers = Set<Size>()
+  for debt in debts { callers.extend(debt.callers) }
+  callers
 }
 
 spec fn shares_nothing(nodes: [Node], caller: Int) -> Bool {
   every node in nodes { not is_shared_by(node, caller) }
+}
+
+// The total of the operator at this position, less what the plan says that it spent in others.
+spec fn room_of(nodes: [Node], at: Int) -> Int {
+  total = if nodes.get(at) is some(node) { node.operator.per_loop * node.operator.loops } else { 0 }
+  total - nodes.sum(node => known_time(node, at))
 }
 
 // Returns each operator's total, less all that it's known to have spent in others.
@@ -65,6 +108,8 @@ fn room_for_estimates(nodes: [Node]) -> List<Nanos> {
     }
   }
 
+  claim every at in 0..nodes.size { result[at] == room_of(nodes, at) }
+
   var room = nodes.map(node => node.operator.total())
   for next in 1..nodes.size {
     invariant room.size == nodes.size
@@ -72,6 +117,10 @@ fn room_for_estimates(nodes: [Node]) -> List<Nanos> {
       == nodes[0].operator.total()
         + nodes[1..next].sum(node => node.estimated_time())
         + nodes[next..].sum(node => node.operator.total())
+
+    invariant every at in 0..nodes.size {
+      room[at] == nodes[at].operator.total() - nodes[..next].sum(node => known_time(node, at))
+    }
 
     deduct(edit room, nodes[next].known_charges())
   }
