@@ -23,14 +23,32 @@ expect read(each("", "-1", "1ms", "1,5", "nan", "0.0000001", "1e30")) is none
 // How many decimal places of a millisecond to show.
 pub type Precision = microseconds | nanoseconds
 
+pub spec fn is_exact(time: Int, precision: Precision) -> Bool {
+  precision == :nanoseconds or time % 1_000 == 0
+}
+
+// Whether a text is just this time in milliseconds, with three decimal places or six.
+pub spec fn spells(text: [u8], time: Int) -> Bool {
+  size = max(time, -time)
+  whole =
+    (if time < 0 { "-".bytes } else { "".bytes }) + decimal_with_commas(size / 1_000_000) + ['.']
+  text == whole + zero_padded(size % 1_000_000, 6)
+    or (size % 1_000 == 0 and text == whole + zero_padded(size % 1_000_000 / 1_000, 3))
+}
+
 // Returns the shorter precision if that shows all of the times exactly.
 pub fn precision_for(times: [Nanos]) -> Precision {
+  claim every time in times { is_exact(time, result) }
+  claim result == :microseconds or any time in times { time % 1_000 != 0 }
+
   if times.all(time => time % per_microsecond == 0) { :microseconds } else { :nanoseconds }
 }
 
 expect precision_for([0, -2_000]) == :microseconds and precision_for([0, -2_001]) == :nanoseconds
 
 pub fn show(time: Nanos, precision: Precision) -> Text {
+  claim if is_exact(time, precision) { spells(result, time) }
+
   sign = if time < 0 { "-" } else { "" }
   whole = (time.abs() / per_millisecond).text().with_commas()
   rest = Int(time.abs() % per_millisecond)

@@ -7,11 +7,27 @@ import ./plan { Plan }
 // removed has no `after`.
 pub data Row { before: Size?, after: Size?, change: Nanos, doubt: Doubt? }
 
-spec fn own_time(plan: Plan, position: Size?) -> Int {
+pub spec fn own_time(plan: Plan, position: Size?) -> Int {
   if position is some(at) and at < plan.own.size { plan.own[at] } else { 0 }
 }
 
 spec fn magnitude(change: Int) -> Int { max(change, -change) }
+
+spec fn follows(row: Row, pairing: Pairing) -> Bool {
+  match (row.before, row.after) {
+    (_, some(at)) => {
+      at < pairing.backward.size
+        and row.before == pairing.backward[at]
+        and row.doubt == pairing.doubt(:after, at)
+    }
+    (some(at), none) => {
+      at < pairing.forward.size
+        and pairing.forward[at] is none
+        and row.doubt == pairing.doubt(:before, at)
+    }
+    (none, none) => false
+  }
+}
 
 pub fn rank(before: Plan, after: Plan, pairing: Pairing) -> List<Row> {
   require pairing.forward.size == before.size() and pairing.backward.size == after.size()
@@ -19,6 +35,9 @@ pub fn rank(before: Plan, after: Plan, pairing: Pairing) -> List<Row> {
   // Every operator is in exactly one row.
   claim every at in 0..before.size() { result.count(row => row.before == at) == 1 }
   claim every at in 0..after.size() { result.count(row => row.after == at) == 1 }
+
+  // The rows keep the matcher's pairs and doubts, and no row is empty.
+  claim every row in result { follows(row, pairing) }
 
   // A row's change is in own time, and the rows account for the whole query's change.
   claim every row in result {
@@ -30,6 +49,11 @@ pub fn rank(before: Plan, after: Plan, pairing: Pairing) -> List<Row> {
   // The biggest change comes first.
   claim every at in 1..result.size {
     magnitude(result[at - 1].change) >= magnitude(result[at].change)
+  }
+
+  // A slowdown comes before a speedup of the same size.
+  claim every at in 1..result.size {
+    if result[at - 1].change == -result[at].change { result[at - 1].change >= 0 }
   }
 
   var rows = List<Row>()
