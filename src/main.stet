@@ -39,6 +39,17 @@ fn read_plan(file: cli.File) -> Plan {
 }
 
 fn run(options: Options) {
+  // It prints the report on the two files, the right way around, and nothing else.
+  claim if succeeds {
+    any read_plan(first) returned earlier {
+      any read_plan(second) returned later {
+        identical(first, options.before)
+          and identical(second, options.after)
+          and io.printed() == report.compare(earlier, later)
+      }
+    }
+  }
+
   output = report.compare(read_plan(options.before), read_plan(options.after))
   io.with_stdout(print => print(output)) catch e {
     fail Failure { exit_code: output_lost, message: "the report is incomplete: {e.text()}" }

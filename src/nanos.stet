@@ -27,13 +27,16 @@ pub spec fn is_exact(time: Int, precision: Precision) -> Bool {
   precision == :nanoseconds or time % 1_000 == 0
 }
 
-// Whether a text is just this time in milliseconds, with three decimal places or six.
-pub spec fn spells(text: [u8], time: Int) -> Bool {
+// A time in milliseconds, with three decimal places or six.
+pub spec fn written(time: Int, precision: Precision) -> [u8] {
   size = max(time, -time)
-  whole =
-    (if time < 0 { "-".bytes } else { "".bytes }) + decimal_with_commas(size / 1_000_000) + ['.']
-  text == whole + zero_padded(size % 1_000_000, 6)
-    or (size % 1_000 == 0 and text == whole + zero_padded(size % 1_000_000 / 1_000, 3))
+  sign: [u8] = if time < 0 { "-" } else { "" }
+  fraction = match precision {
+    :microseconds => zero_padded(size % 1_000_000 / 1_000, 3)
+    :nanoseconds => zero_padded(size % 1_000_000, 6)
+  }
+
+  sign + decimal_with_commas(size / 1_000_000) + "." + fraction
 }
 
 // Returns the shorter precision if that shows all of the times exactly.
@@ -47,7 +50,7 @@ pub fn precision_for(times: [Nanos]) -> Precision {
 expect precision_for([0, -2_000]) == :microseconds and precision_for([0, -2_001]) == :nanoseconds
 
 pub fn show(time: Nanos, precision: Precision) -> Text {
-  claim if is_exact(time, precision) { spells(result, time) }
+  claim result == written(time, precision)
 
   sign = if time < 0 { "-" } else { "" }
   whole = (time.abs() / per_millisecond).text().with_commas()

@@ -1,10 +1,13 @@
 // Lays out the comparison of two plans.
+part report_rules
+
 import unicode
 import ./matching { match_plans }
-import ./nanos { Nanos, Precision }
+import ./nanos { Nanos, Precision, is_exact, written }
+import ./operator { Operator }
 import ./pairing { Doubt }
 import ./plan { Plan }
-import ./ranking { Row, rank }
+import ./ranking { Row, own_time, rank }
 
 // What a row may have to warn of. Each one that's used is explained below the table.
 table Note  | meaning: Str {
@@ -28,18 +31,55 @@ const headings: List<Text> = [
 const alignments: List<unicode.Align> = [:right, :right, :right]
 
 pub fn compare(before: Plan, after: Plan) -> Text {
-  rows = rank(before, after, match_plans(before, after))
-  precision = nanos.precision_for(before.own + after.own)
+  // No time is rounded.
+  claim before table_of(_, _, _, precision, _) {
+    suits(precision, before) and suits(precision, after)
+  }
 
-  var table: List<List<Text>> = [headings], notes_used = Set<Note>()
-  for row in rows {
+  // The report is the totals, then a table of just the ranked rows, and then the notes' meanings.
+  claim any table_of(_, _, _, precision, _) returned table {
+    any legend(_) returned meanings {
+      result
+          == totals(before, after, precision) + unicode.format_table(table, alignments) + meanings
+        and lists(table, rank(before, after, match_plans(before, after)), before, after, precision)
+    }
+  }
+
+  rows = rank(before, after, match_plans(before, after))
+  precision = nanos.precision_for(before.own + after.own + [before.total(), after.total()])
+  var notes_used = Set<Note>()
+  table = table_of(rows, before, after, precision, edit notes_used)
+  summary(before, after, precision) + unicode.format_table(table, alignments) + legend(notes_used)
+}
+
+fn table_of(
+  rows: [Row],
+  before: Plan,
+  after: Plan,
+  precision: Precision,
+  edit notes_used: Set<Note>,
+) -> List<List<Text>> {
+  proved require every row in rows {
+    row.change == own_time(after, row.after) - own_time(before, row.before)
+  }
+
+  claim lists(result, rows, before, after, precision)
+
+  var table: List<List<Text>> = [headings]
+  for at, row in rows {
+    invariant lists(table, rows[..at], before, after, precision)
+
     (earlier, later) = (entry(before, row.before), entry(after, row.after))
     notes = notes_on(row, earlier, later)
     notes_used.extend(notes)
-    table.push(cells(row, earlier, later, notes, precision))
+    line = cells(row, earlier, later, notes, precision)
+    prove shows_times(line, row, before, after, precision)
+    prove shows_operators(line, row, before, after)
+    prove shows_marks(line, row, before, after)
+    table.push(line)
   }
 
-  summary(before, after, precision) + unicode.format_table(table, alignments) + legend(notes_used)
+  table
 }
 
 // What one plan says of a row's operator.
@@ -106,6 +146,8 @@ fn signed(change: Nanos, precision: Precision) -> Text {
 }
 
 fn summary(before: Plan, after: Plan, precision: Precision) -> Text {
+  claim result == totals(before, after, precision)
+
   (was, now) = (nanos.show(before.total(), precision), nanos.show(after.total(), precision))
   change = signed(after.total() - before.total(), precision)
   "Total: {was} -> {now} ({change}). All times are in milliseconds.\n\n"
