@@ -1,3 +1,5 @@
+import random { Rng }
+import ./model { Model }
 import ./parse { parse }
 
 fn expect_report(before: Str, after: Str, expected: Str) {
@@ -85,4 +87,113 @@ test "a change of less than a microsecond isn't rounded away" {
 test "a name can't send commands to the terminal" {
   plan = parse("A\u{1b}[2J loops=1 time=1")
   expect not compare(plan, plan).contains("\u{1b}")
+}
+
+// A row as a person would read it off the screen. Each side has a line number and an own time.
+type Printed {
+  change: Int,
+  before: (Int, Int)?,
+  after: (Int, Int)?,
+  verdict: Text,
+  titles: List<Text>,
+  notes: List<Text>,
+}
+
+fn read_time(cell: Str) -> Int? {
+  (whole, some(fraction)) = cell.trim().replace(",", "").cut('.') else return none
+  "{whole}{fraction.pad_end(6, '0')}".to_int()
+}
+
+fn read_side(line: Str, own: Str) -> (Int, Int)? { (try line.to_int(), try read_time(own)) }
+
+// Cuts a row into cells at the columns' headings, so a cell that's out of line is misread.
+fn read_row(heading_line: Str, line: Str) -> Printed {
+  var edges: List<Int> = [0]
+  for at, heading in ["change", "own before", "own after", "lines", "match", "operator", "notes"] {
+    start = heading_line.find_bytes(heading) else panic("every heading is printed")
+    edges.push(if at < 3 { start + heading.size } else { start })
+  }
+
+  padded = line.pad_end(heading_line.size)
+  edges.push(padded.size)
+  cells = List.filled_by(8, at => Text(padded[edges[at]..edges[at + 1]].trim()))
+  (earlier, some(later)) = cells[4].cut('/') else panic("a row has two lines")
+  Printed {
+    change: read_time(cells[0]) else panic("a row has a change"),
+    before: read_side(earlier, cells[1]),
+    after: read_side(later, cells[2]),
+    verdict: cells[5],
+    titles: cells[6].split_text(" -> ").map(title => "{title}"),
+    notes: cells[7].split_text(", ").filter(note => not note.is_empty()).map(note => "{note}"),
+  }
+}
+
+// Reads the report on two models, and checks that the notes that it uses are those it explains.
+fn printed_rows(before: Model, after: Model) -> List<Printed> {
+  report = compare(parse(before.write().text()), parse(after.write().text()))
+  parts = report.split_text("\n\n").list()
+  lines = parts[1].lines()
+  rows = lines[1..].map(line => read_row(lines[0], line))
+  explained = (parts.get(2) else "").lines().map(line => "{line.cut(':').0}")
+  expect Set.of(explained) == Set.of(rows.flat_map(row => row.notes))
+  expect read_time(parts[0].cut('(').1?.cut(')').0 else "") == rows.sum(row => row.change)
+  rows
+}
+
+// Checks that each of a model's operators is on one of these sides, with its own time or a mark.
+fn expect_listed(model: Model, rows: [Printed], side: fn(Printed) -> (Int, Int)?) {
+  ids = model.write().ids
+  expect rows.filter_map(row => side(row)?.0).sorted() == ids.keys().sorted()
+  for row in rows {
+    (line, own) = side(row) else continue
+    expect row.titles.has(model.operators[ids[line]].title)
+    if model.has_open_share(ids[line]) {
+      expect row.notes.has("estimated")
+    } else {
+      expect own == model.operators[ids[line]].own
+    }
+  }
+}
+
+// A later plan that's an edit of the first, or that has nothing to do with it.
+fn two_plans(edit rng: Rng) -> (Model, Model) {
+  var before = Model.random(edit rng)
+  var after = if rng.below(2) == 0 { Model.random(edit rng) } else { copy before }
+  for _ in 0..rng.below(3) { after.insert_step(edit rng) }
+  after.swap_inputs(edit rng)
+  after.change_times(edit rng)
+  if rng.below(2) == 0 { before.leave_out_loops(edit rng) }
+  if rng.below(2) == 0 { after.leave_out_loops(edit rng) }
+  (before, after)
+}
+
+test "the printed rows have each operator once, with its own time, biggest change first" (
+  seed: u64,
+) {
+  var rng = random.new(seed)
+  (before, after) = two_plans(edit rng)
+  rows = printed_rows(before, after)
+  expect_listed(before, rows, row => row.before)
+  expect_listed(after, rows, row => row.after)
+  expect rows.all(row => row.change == (row.after?.1 else 0) - (row.before?.1 else 0))
+  expect rows.map(row => -row.change.abs()).is_sorted()
+}
+
+test "between any two plans, the printed marks agree with the rest of their rows" (seed: u64) {
+  var rng = random.new(seed)
+  (before, after) = two_plans(edit rng)
+  rows = printed_rows(before, after)
+  for row in rows {
+    gives_reason = row.notes.any(note => note is "alike" | "moved" | "replaced")
+    expect row.verdict.contains("uncertain") == gives_reason
+    expect row.notes.has("replaced") or row.titles.size == 1
+
+    // No operator is called new while one with its name and table is called removed.
+    if row.before is none {
+      expect row.verdict.starts_with("new")
+      expect not rows.any(other => other.after is none and other.titles == row.titles)
+    }
+
+    if row.after is none { expect row.verdict.starts_with("removed") }
+  }
 }
