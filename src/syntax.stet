@@ -1,4 +1,5 @@
 // Reads one line of a plan, without looking at the lines around it.
+import unicode
 import ./nanos { Elapsed }
 import ./operator { Loops, Operator }
 import ./problem { Problem }
@@ -29,11 +30,12 @@ pub fn read_line(bytes: [u8], number: Int) -> Line? {
   Line { depth, item }
 }
 
-// Counts every kind of blank, so that a pasted no-break space can't pass for part of a name.
+// Counts every kind of blank, so that a pasted no-break or zero-width space can't pass for part of
+// a name, and hide the spaces after it.
 fn indentation_size(text: Str) -> Size {
   var size = 0
   for char in text.chars {
-    if not char.is_space() { break }
+    if not char.is_space() and not unicode.is_default_ignorable(char) { break }
     size += char.utf8_size()
   }
 

@@ -26,6 +26,11 @@ test "indentation is pairs of spaces" {
     == :not_spaces
 }
 
+test "an invisible character can't hide some of the indentation" {
+  expect problem_in("  {each("\u{200b}", "\u{feff}", "\u{200e}", "\u{2060}")}  Sort loops=1 time=1")
+    == :not_spaces
+}
+
 test "a malformed operator is refused" {
   expect problem_in([0xff]) == :not_utf8
   expect problem_in("loops=1 time=1") == :no_name
