@@ -34,6 +34,29 @@ pub fn read_trees(file: [u8]) -> List<Tree> {
 }
 
 fn Outline.add(edit self, line: Line, number: Int) {
+  // A line is refused if it's more than one level below the line above. Otherwise it closes those
+  // at its depth and below, and no others.
+  claim if line.depth > (old @open).size { fails Problem }
+  claim if succeeds {
+    @open.size == line.depth + 1 and @open[..line.depth] == (old @open)[..line.depth]
+  }
+
+  // An operator is added to the last tree, as a child of the operator that's open one level up.
+  claim if succeeds and line.item is :operator(operator) {
+    @trees.last() is some(tree)
+      and tree.nodes.last() is some(node)
+      and node.operator == operator
+      and @open[line.depth] == :operator(tree.nodes.size - 1)
+      and node.calls == calls_from(@open[..line.depth].last())
+  }
+
+  // So is a reference, which is refused if there's no such operator.
+  claim if succeeds and line.item is :reference(name, loops) {
+    @open[..line.depth].last() is some(:operator(caller))
+      and @trees.last() is some(tree)
+      and tree.references.last() == Reference { line: number, name, call: Call { caller, loops } }
+  }
+
   if line.depth > @open.size {
     fail if @open.is_empty() { Problem.indented_top } else { Problem.too_deep }
   }
@@ -64,6 +87,10 @@ fn Outline.add(edit self, line: Line, number: Int) {
       @open.push(:reference)
     }
   }
+}
+
+spec fn calls_from(parent: Parent?) -> List<Call> {
+  if parent is some(:operator(caller)) { [Call { caller }] } else { [] }
 }
 
 fn Outline.last_tree(self) -> edit Tree { @trees[@trees.size - 1] }

@@ -1,3 +1,5 @@
+import random
+import ./model { Model }
 import ./problem { Refusal }
 
 fn callers(text: Str) -> List<List<Int>> {
@@ -72,6 +74,57 @@ test "bad indentation around a subplan is refused with its line number" {
   expect refusal(timed(["@s:", "    B"])) == Refusal { line: 2, problem: :too_deep }
   expect refusal(timed(["A", "@s:", each("B", "@t:", "#")]))
     == Refusal { line: 2, problem: :empty_subplan }
+}
+
+fn indent_of(line: Str) -> Int { line.size - line.trim_start().size }
+
+fn is_heading(line: Str) -> Bool { line.ends_with(":") }
+
+fn is_reference(line: Str) -> Bool { line.has('@') and not is_heading(line) }
+
+// The nearest line above that's indented less.
+fn parent_of(lines: [Text], at: Size) -> Size? {
+  lines[..at].find_last_where(line => indent_of(line) < indent_of(lines[at]))
+}
+
+// The README's rules of indentation, for a plan whose subplans come last.
+fn is_badly_indented(lines: [Text], at: Size) -> Bool {
+  line = lines[at]
+  if is_heading(line) or at == 0 { return indent_of(line) != 0 }
+  parent = parent_of(lines, at) else return true
+  if indent_of(line) != indent_of(lines[parent]) + 2 or is_reference(lines[parent]) { return true }
+  is_heading(lines[parent]) and (is_reference(line) or at != parent + 1)
+}
+
+test "with a line shifted, a plan with subplans is read as it's drawn or refused there" (
+  seed: u64,
+) {
+  var rng = random.new(seed)
+  var lines = Model.random(edit rng).write().lines
+  shifted = rng.below(lines.size)
+  indent = max(indent_of(lines[shifted]) + rng.below(9) - 4, 0)
+  lines[shifted] = " ".repeat(indent) + lines[shifted].trim_start()
+  text = lines.join("\n")
+  if List.filled_by(lines.size, at => is_badly_indented(lines, at)).find(true) is some(at) {
+    // A subplan that has lost its top to the margin is blamed for being empty.
+    has_lost_top = at > 0 and is_heading(lines[at - 1]) and indent == 0
+    expect refusal(text)?.line == if has_lost_top { at } else { at + 1 }
+    expect refusal(text)?.problem.message.starts_with("bad indentation") == true
+    return
+  }
+
+  nodes = parse(text).nodes
+  for node in nodes[1..] {
+    at = node.operator.line - 1
+    heading = lines[at - 1].strip_suffix(":")
+    drawn = List.filled_by(lines.size, other => Size(other)).filter(other => match heading {
+      some(name) => is_reference(lines[other]) and lines[other].words().first() == name
+      none => other == at
+    })
+
+    expect node.calls.map(call => Size(nodes[call.caller].operator.line - 1)).sorted()
+      == drawn.filter_map(other => parent_of(lines, other)).sorted()
+  }
 }
 
 test "a subplan whose time can't be counted exactly once is refused" {

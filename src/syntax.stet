@@ -15,6 +15,11 @@ pub type Item =
 
 // Returns none for a blank line or a comment.
 pub fn read_line(bytes: [u8], number: Int) -> Line? {
+  // A line that's read begins with two spaces for each level.
+  claim if succeeds and result is some(line) {
+    2 * line.depth < bytes.size and every byte in bytes[..2 * line.depth] { byte == ' ' }
+  }
+
   text = bytes.utf8() else fail Problem.not_utf8
   content = text[indentation_size(text)..]
   if content.is_empty() or content.starts_with("#") { return none }
