@@ -122,6 +122,13 @@ fn room_for_estimates(nodes: [Node]) -> List<Nanos> {
       room[at] == nodes[at].operator.total() - nodes[..next].sum(node => known_time(node, at))
     }
 
+    // The prover can find this one by itself, but only after a long search.
+    invariant every at in 0..nodes.size {
+      if shares_nothing(nodes, at) {
+        room[at] == nodes[at].operator.total() - nodes[..next].sum(node => total_as_child(node, at))
+      }
+    }
+
     deduct(edit room, nodes[next].known_charges())
   }
 
