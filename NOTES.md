@@ -3,7 +3,8 @@
 ## Open questions about the spec
 - **Whose own time does a shared subplan come out of?** The spec only says that it's counted once.
   A reference may say how many of the subplan's loops it ran, which settles it. Where several
-  references don't say, the time is shared among them by an estimate, and the report marks it.
+  references don't say, the time is shared among them by an estimate, and the report marks it. It
+  goes by the room that each caller has, over all of its subplans together.
 - **What if an operator's children total more than it does?** Rounded averages and parallel workers
   both cause that. Its own time is shown below zero, as the spec's formula gives it, with a note.
   Raising it to zero would count time that the query never took.
@@ -40,7 +41,8 @@
   repeated, unused or circular is refused, and so is one whose references' loops don't add up.
 - Renaming a subplan changes nothing in the report. If a branch has a different number of references
   in the two plans, its callers aren't used to tell its operators apart, nor its operators to tell
-  them apart. A branch that's written in place has one reference.
+  them apart. A branch that's written in place has one reference. Other operators that look like the
+  branch's first ones may be uncertain too.
 - Operators with the same name and table are paired until one plan runs out of them, wherever they
   are. So a Sort that was dropped here and one that was added there are one uncertain row.
 - Exact twins, such as two like scans below one join, are uncertain even in identical plans.
