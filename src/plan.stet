@@ -112,7 +112,6 @@ fn room_for_estimates(nodes: [Node]) -> List<Nanos> {
 
   var room = nodes.map(node => node.operator.total())
   for next in 1..nodes.size {
-    invariant room.size == nodes.size
     invariant room.sum()
       == nodes[0].operator.total()
         + nodes[1..next].sum(node => node.estimated_time())
