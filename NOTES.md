@@ -21,8 +21,8 @@
 5. Inserting a step or swapping a join's inputs never makes an unchanged operator look new.
 6. A match that's a guess is marked as uncertain.
 7. Bad indentation is refused with its line number, and never read as some other tree.
-8. A reference pays for the loops that it ran. Where that's estimated, the rows say so, and own times
-   go no further below zero in all than every split would take them.
+8. A reference pays for the loops that it ran. Where that's estimated, the rows say so, and own
+   times go no further below zero in all than every split would take them.
 
 ## Other rules that a user would notice
 - Times are exact, and never rounded. One with more than six decimal places is refused, and so is an

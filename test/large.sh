@@ -49,8 +49,8 @@ check_shape subplans 20001 'BEGIN {
   }
 }'
 
-# No reference gives its loops. Each Read shares a subplan with the next, and the first half have too
-# little room, so their excess has to be passed a long way along the row.
+# No reference gives its loops. Each Read shares a subplan with the next, and the first half have
+# too little room, so their excess has to be passed a long way along the row.
 check_shape row_of_estimates 40002 'BEGIN {
   top(2010101); op(0, "Append", 2010101)
   for (i = 0; i <= 20000; i++) {
