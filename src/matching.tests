@@ -104,6 +104,25 @@ test "the only operator with its name is uncertain if it's over other data now" 
   expect origins("Sort\n  Scan on a", "Sort\n  Scan on b") == "1 moved, new, removed 2"
 }
 
+test "a step that has passed another is uncertain, though it's over the same data" {
+  expect origins("Sort\n  Aggregate\n    Scan on a", "Aggregate\n  Sort\n    Scan on a")
+    == "2 moved, 1 moved, 3"
+}
+
+test "a Result that was dropped here and one that was added there are an uncertain pair" {
+  expect origins(
+    "Append\n  Limit\n    Result\n  Unique\n    Scan on a",
+    "Append\n  Limit\n    Scan on b\n  Unique\n    Scan on a\n    Result",
+  ) == "1, 2 moved, new, 4 moved, 5, 3 moved"
+}
+
+test "two reads of a table that have traded methods are uncertain" {
+  expect origins(
+    "Append\n  Limit\n    Seq Scan on a\n  Unique\n    Index Scan on a",
+    "Append\n  Limit\n    Index Scan on a\n  Unique\n    Seq Scan on a",
+  ) == "1, 2 moved, 5 moved, 4 moved, 3 moved"
+}
+
 test "another way to read a table or to join the same inputs is an uncertain match" {
   expect origins(
     "Hash Join\n  Seq Scan on a\n  Hash\n    Seq Scan on b",
