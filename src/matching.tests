@@ -186,6 +186,26 @@ test "after insertions, swaps and new timings, all that isn't marked uncertain i
   }
 }
 
+// The later plan is a rearrangement of the first, or has nothing to do with it.
+test "whatever has moved, certain matches agree on which of them is above which" (seed: u64) {
+  var rng = random.new(seed)
+  for _ in 0..plans_per_seed {
+    before = Model.random_tree(edit rng)
+    var after = if rng.below(4) == 0 { Model.random_tree(edit rng) } else { copy before }
+    for _ in 0..=rng.below(3) { after.trade_titles(edit rng) }
+    after.swap_inputs(edit rng)
+    after.change_times(edit rng)
+    certain = rows_by_id(before, after)
+      .filter(row => row.doubt is none)
+      .filter_map(row => (try row.before, try row.after))
+    for upper in certain {
+      for lower in certain {
+        expect before.reaches(upper.0, lower.0) == after.reaches(upper.1, lower.1)
+      }
+    }
+  }
+}
+
 test "most matches are certain, even among so many like operators" {
   var rng = random.new(1), pairs = List<Row>()
   for _ in 0..200 {

@@ -19,6 +19,13 @@ pub data Made { title: Text, loops: Int, own: Int, subplan: Int, inputs: List<In
 pub data Model { operators: List<Made> = [], top: Int = 0 }
 
 pub fn Model.random(edit rng: Rng) -> Model {
+  var model = Model.random_tree(edit rng)
+  for _ in 0..rng.below(max_subplans + 1) { model.share_a_branch(edit rng) }
+  model
+}
+
+// A plan with no subplans.
+pub fn Model.random_tree(edit rng: Rng) -> Model {
   var model = Model {}
   _ = model.add(edit rng, names, 1)
   for _ in 0..rng.below(12) {
@@ -28,7 +35,6 @@ pub fn Model.random(edit rng: Rng) -> Model {
     model.operators[parent].inputs.push(Input { id, loops })
   }
 
-  for _ in 0..rng.below(max_subplans + 1) { model.share_a_branch(edit rng) }
   model
 }
 
@@ -88,12 +94,19 @@ fn Model.insert_in_subplan(edit self, id: Int, old_top: Int) {
   @operators[id].inputs.push(Input { id: old_top, loops })
 }
 
-fn Model.reaches(self, from: Int, to: Int) -> Bool {
+pub fn Model.reaches(self, from: Int, to: Int) -> Bool {
   from == to or @operators[from].inputs.any(input => @reaches(input.id, to))
 }
 
 pub fn Model.swap_inputs(edit self, edit rng: Rng) {
   for edit made in @operators { rng.shuffle(edit made.inputs) }
+}
+
+// Two operators trade their names and tables, so each looks as if it had moved.
+pub fn Model.trade_titles(edit self, edit rng: Rng) {
+  (one, other) = (rng.below(@operators.size), rng.below(@operators.size))
+  (@operators[one].title, @operators[other].title) =
+    (copy @operators[other].title, copy @operators[one].title)
 }
 
 // A subplan may get a name that's new, or one that another had.
