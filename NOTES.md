@@ -19,7 +19,8 @@
    in the whole query's time.
 4. The biggest change in own time comes first.
 5. Inserting a step or swapping a join's inputs never makes an unchanged operator look new.
-6. A match that's a guess is marked as uncertain.
+6. A match that's a guess is marked as uncertain. Certain matches agree on which is above which,
+   except across a reference to a branch that has gained or lost one.
 7. Bad indentation is refused with its line number, and never read as some other tree.
 8. A reference pays for the loops that it ran. Where that's estimated, the rows say so, and own
    times go no further below zero in all than every split would take them.
@@ -44,5 +45,6 @@
   them apart. A branch that's written in place has one reference. Other operators that look like the
   branch's first ones may be uncertain too.
 - Operators with the same name and table are paired until one plan runs out of them, wherever they
-  are. So a Sort that was dropped here and one that was added there are one uncertain row.
+  are. So a Sort that was dropped here and one that was added there are one uncertain row, if they
+  differ in the tables below them or in their place among the other certain matches.
 - Exact twins, such as two like scans below one join, are uncertain even in identical plans.

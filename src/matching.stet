@@ -3,7 +3,7 @@ import ./classes { classify, table_marks }
 import ./closest { Candidate, closest_pairs }
 import ./pairing { Doubt, Pairing }
 import ./plan { Plan }
-import ./steps { Fingerprint, Step, fingerprint_of, marks_below, steps_of }
+import ./steps { Fingerprint, Step, fingerprint_of, marks_above, marks_below, steps_of }
 
 pub fn match_plans(before: Plan, after: Plan) -> Pairing {
   steps = steps_of(before, after)
@@ -30,7 +30,8 @@ pub fn match_plans(before: Plan, after: Plan) -> Pairing {
   guess_joins(edit pairing, steps, tables)
   guess_joins(edit pairing, steps, marks_below(steps, marks, List.filled(steps.size, false)))
 
-  doubt_changed_inputs(edit pairing, steps, is_detached)
+  doubt_changed_tables(edit pairing, steps, is_detached)
+  doubt_changed_places(edit pairing, steps, is_detached)
   pairing
 }
 
@@ -41,34 +42,56 @@ fn guess_joins(edit pairing: Pairing, steps: [Step], tables: [Fingerprint]) {
 }
 
 // The only Sort in each plan needn't be the same Sort. So a pair that has no table of its own is in
-// doubt unless the same paired sources feed both sides of it.
-fn doubt_changed_inputs(edit pairing: Pairing, steps: [Step], is_detached: [Bool]) {
-  first_after = pairing.forward.size
-  var marks = List.filled(steps.size, u64(0))
-  for before, partner in pairing.forward {
-    after = first_after + (partner else continue)
-    if not is_source(steps[before]) or not is_source(steps[after]) { continue }
-    marks[before] = fingerprint_of(before)
-    marks[after] = fingerprint_of(before)
+// doubt unless the paired steps below both sides of it read the same tables.
+fn doubt_changed_tables(edit pairing: Pairing, steps: [Step], is_detached: [Bool]) {
+  var marks = List.filled(steps.size, u64(0)), numbers = Map<Text, Size>()
+  for (before, after) in paired_steps(pairing) {
+    table = steps[before].operator.table else continue
+    marks[before] = fingerprint_of(numbers.get_or_insert(table, numbers.size))
+    marks[after] = marks[before]
   }
 
   sources = marks_below(steps, marks, is_detached)
   table_counts = steps.map(step => u64(Int(step.operator.table is not none)))
   tables = marks_below(steps, table_counts, is_detached)
-  for before in 0..first_after {
-    position = pairing.forward[before] else continue
-    after = first_after + position
+  for (before, after) in certain_steps(pairing) {
     if steps[before].operator.table is not none { continue }
-    if pairing.doubt(:before, before) is not none { continue }
     share_no_table = sources[before] == 0 and tables[before] != 0 and tables[after] != 0
-    if sources[before] != sources[after] or share_no_table {
-      pairing.set_doubt(:before, before, :moved)
-      pairing.set_doubt(:after, position, :moved)
+    if sources[before] != sources[after] or share_no_table { pairing.doubt_pair(before, :moved) }
+  }
+}
+
+// If one pair is above another in just one of the plans, there's no telling which of them moved.
+// Those that are in doubt already don't count, so a reordered join leaves its inputs certain.
+fn doubt_changed_places(edit pairing: Pairing, steps: [Step], is_detached: [Bool]) {
+  certain = certain_steps(pairing)
+  var marks = List.filled(steps.size, u64(0))
+  for (before, after) in certain {
+    marks[before] = fingerprint_of(before)
+    marks[after] = marks[before]
+  }
+
+  (below, above) = (marks_below(steps, marks, is_detached), marks_above(steps, marks, is_detached))
+  for (before, after) in certain {
+    if below[before] != below[after] or above[before] != above[after] {
+      pairing.doubt_pair(before, :moved)
     }
   }
 }
 
-fn is_source(step: Step) -> Bool { step.operator.table is not none or step.input_count == 0 }
+// Returns each pair's positions in the list of steps.
+fn paired_steps(pairing: Pairing) -> List<(Size, Size)> {
+  var pairs = List<(Size, Size)>()
+  for before, partner in pairing.forward {
+    if partner is some(after) { pairs.push((before, pairing.forward.size + after)) }
+  }
+
+  pairs
+}
+
+fn certain_steps(pairing: Pairing) -> List<(Size, Size)> {
+  paired_steps(pairing).filter(((before, _)) => pairing.doubt(:before, before) is none)
+}
 
 // Pairs steps that have the same key, and leaves out those that have none. A step that lost to a
 // rival is in doubt too, since it may not be the one that's new or removed.

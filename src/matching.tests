@@ -109,6 +109,21 @@ test "a step that has passed another is uncertain, though it's over the same dat
     == "2 moved, 1 moved, 3"
 }
 
+test "steps that have passed each other in a shared subplan are uncertain" {
+  start = "Append\n  @s\n  Limit\n    @s\n@s:\n  Unique\n"
+  expect origins(
+    start + "    Sort\n      Aggregate\n        Scan on a",
+    start + "    Aggregate\n      Sort\n        Scan on a",
+  ) == "1, 3, 6, 8 moved, 7 moved, 9"
+}
+
+test "reordered joins leave the branches below them certain" {
+  expect origins(
+    "Join\n  Join\n    Scan on a\n    Hash\n      Scan on b\n  Scan on c",
+    "Join\n  Join\n    Scan on a\n    Scan on c\n  Hash\n    Scan on b",
+  ) == "1, 2 moved, 3, 6, 4, 5"
+}
+
 test "a Result that was dropped here and one that was added there are an uncertain pair" {
   expect origins(
     "Append\n  Limit\n    Result\n  Unique\n    Scan on a",

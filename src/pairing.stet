@@ -45,4 +45,10 @@ pub fn Pairing.set_doubt(edit self, side: Side, at: Size, doubt: Doubt) {
   @doubts[(side, at)] = doubt
 }
 
+// Puts an earlier operator in doubt, along with its partner.
+pub fn Pairing.doubt_pair(edit self, before: Size, doubt: Doubt) {
+  @set_doubt(:before, before, doubt)
+  @set_doubt(:after, @forward[before] else panic("the operator is paired"), doubt)
+}
+
 pub fn Pairing.doubt(self, side: Side, at: Size) -> Doubt? { @doubts.get((side, at)) }
