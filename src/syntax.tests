@@ -31,6 +31,11 @@ test "an invisible character can't hide some of the indentation" {
     == :not_spaces
 }
 
+test "nor can a control character, a color code or a blank Braille cell" {
+  expect problem_in("  {each("\u{0}", "\u{7f}", "\u{1b}[1m", "\u{2800}")}  Sort loops=1 time=1")
+    == :not_spaces
+}
+
 test "a malformed operator is refused" {
   expect problem_in([0xff]) == :not_utf8
   expect problem_in("loops=1 time=1") == :no_name
