@@ -20,6 +20,9 @@ pub fn read_line(bytes: [u8], number: Int) -> Line? {
     2 * line.depth < bytes.size and every byte in bytes[..2 * line.depth] { byte == ' ' }
   }
 
+  // It has no more than that, so it isn't read as shallower than it's drawn.
+  claim if succeeds and result is some(line) { bytes[2 * line.depth] > ' ' }
+
   text = bytes.utf8() else fail Problem.not_utf8
   content = text[indentation_size(text)..]
   if content.is_empty() or content.starts_with("#") { return none }

@@ -36,6 +36,20 @@ test "nor can a control character, a color code or a blank Braille cell" {
     == :not_spaces
 }
 
+test "no character that a terminal doesn't draw is taken for the start of a name" {
+  for code in 0..=0x10ffff {
+    char = Char.of(u32(code)) else continue
+    if unicode.char_width(char) > 0 and not char.is_unsafe_to_print() { continue }
+    expect (code, problem_in("  {char}  Sort loops=1 time=1")) == (code, :not_spaces)
+  }
+}
+
+test "a name may begin with a letter of any script, a digit or a symbol" {
+  name = each("Sort", "Étape", "排序", "2-way Merge", "$group", "*SELECT*", "⋈")
+  sort = Operator { line: 1, name, table: none, loops: 0, per_loop: 0 }
+  expect read_line("  {name} loops=0 time=0", 1) == Line { depth: 1, item: :operator(sort) }
+}
+
 test "a malformed operator is refused" {
   expect problem_in([0xff]) == :not_utf8
   expect problem_in("loops=1 time=1") == :no_name
