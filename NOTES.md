@@ -37,7 +37,8 @@
   and the first word with `=` begins the fields. A name can't begin with `@` or `#`.
 - Files are UTF-8, and may have a byte-order mark and CR LF line ends. Only the first fault is
   reported, and then there's no report.
-- An invisible character at the start of a line, such as a zero-width space, is bad indentation.
+- An invisible character at the start of a line, such as a zero-width space or a color code, is bad
+  indentation. So is an accent with no letter, or a private or unassigned character.
 - Subplans may come before or after the main plan, and may refer to each other. One that's unknown,
   repeated, unused or circular is refused, and so is one whose references' loops don't add up.
 - Renaming a subplan changes nothing in the report. If a branch has a different number of references

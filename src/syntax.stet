@@ -28,6 +28,7 @@ pub fn read_line(bytes: [u8], number: Int) -> Line? {
   if content.is_empty() or content.starts_with("#") { return none }
 
   depth = depth_of(bytes[..text.size - content.size])
+  if not starts_visibly(bytes[2 * depth..]) { fail Problem.not_spaces }
   words = content.words().list()
   item: Item = if content.starts_with("@") {
     read_subplan_item(words[0][1..], words[1..])
@@ -48,6 +49,19 @@ fn indentation_size(text: Str) -> Size {
   }
 
   size
+}
+
+const blank_braille = '\u{2800}'
+
+// A character that isn't drawn would hide any spaces after it, as a color code does.
+fn starts_visibly(content: [u8]) -> Bool {
+  claim if result { content.size > 0 and content[0] > ' ' }
+
+  (first, _) = content.decode_char(0) else panic("the line is UTF-8, and isn't blank")
+  content[0] > ' '
+    and unicode.is_printable(first)
+    and unicode.char_width(first) > 0
+    and first != blank_braille
 }
 
 fn depth_of(indentation: [u8]) -> Size {
