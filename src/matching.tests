@@ -59,6 +59,13 @@ test "it's uncertain which of two like steps is the new one" {
   ) == "1 alike, new alike, 2"
 }
 
+test "of two like steps, the one whose time is further from the old one's is new" {
+  expect origins(
+    "Filter loops=1 time=10\n  Scan on a",
+    "Filter loops=1 time=17\n  Filter loops=1 time=3\n    Scan on a",
+  ) == "1 alike, new alike, 2"
+}
+
 test "like operators are told apart by the tables below them" {
   before = "Join\n  Sort\n    Scan on a\n  Sort\n    Scan on b"
   after = "Join\n  Sort\n    Scan on b\n  Sort\n    Filter\n      Scan on a"
