@@ -48,4 +48,6 @@
 - Operators with the same name and table are paired until one plan runs out of them, wherever they
   are. So a Sort that was dropped here and one that was added there are one uncertain row, if they
   differ in the tables below them or in their place among the other certain matches.
+- Among like operators, equal own times are paired first. The nearest times then choose who's left
+  over, and the others are paired in order of time.
 - Exact twins, such as two like scans below one join, are uncertain even in identical plans.
