@@ -10,6 +10,19 @@
   Raising it to zero would count time that the query never took.
 - **Does "change" have a sign?** The ranking goes by its size, so a large speedup comes before a
   small slowdown.
+- **Is a step the same one if the steps around it were all replaced?** A Sort over a HashAggregate
+  and a Sort under a GroupAggregate are `matched`, since that looks like one removal and one
+  insertion. Doubting it would also doubt a step that really stayed between two such edits.
+- **Should a branch that gains or loses a reference put its callers in doubt?** It doesn't, so that
+  an inserted reference leaves them certain. But then a Limit that was over that branch, and is now
+  over another table, is still `matched`.
+- **Is a tree that's drawn with `|` or `->` bad indentation?** Those marks are read as part of the
+  name, and only the spaces before them give the depth. So such a plan is refused or read too flat.
+  Refusing them all would also refuse names that begin with a symbol.
+- **Should an operator with `loops=0` ever pay for a subplan?** It does if its reference gives no
+  loops and no caller has any room, since they then share evenly. Its row says `estimated`.
+- **May a swap move a microsecond of an estimate?** It can between callers with equal room, which
+  then show changes of 0.001. Only shares that don't add up exactly would avoid that in every case.
 
 ## Rules that must always hold
 1. An operator's own time is its time per loop multiplied by its loops, less its children's totals.
@@ -26,8 +39,8 @@
    times go no further below zero in all than every split would take them.
 
 ## Other rules that a user would notice
-- Times are exact, and never rounded. One with more than six decimal places is refused, and so is an
-  operator's total of more than 2^63 - 1 nanoseconds (292 years).
+- Times are exact, and never rounded. One that needs more than six decimal places is refused, and so
+  is an operator's total of more than 2^63 - 1 nanoseconds (292 years).
 - The report shows three decimal places, or six if any own time needs them. Unchanged operators are
   listed too, and a slowdown comes before a speedup of the same size.
 - An estimate is in whole microseconds, unless its subplans' or callers' times are finer. The odd
@@ -35,8 +48,8 @@
   two such callers can move a microsecond between them. Callers with no room at all share evenly.
 - A name or a table may be several words, and case matters. The first word `on` begins the table,
   and the first word with `=` begins the fields. A name can't begin with `@` or `#`.
-- Files are UTF-8, and may have a byte-order mark and CR LF line ends. Only the first fault is
-  reported, and then there's no report.
+- Files are UTF-8, and may have a byte-order mark and CR LF line ends. A CR alone doesn't end a
+  line, or a comment. Only the first fault is reported, and then there's no report.
 - An invisible character at the start of a line, such as a zero-width space or a color code, is bad
   indentation. So is an accent with no letter, or a private or unassigned character.
 - Subplans may come before or after the main plan, and may refer to each other. One that's unknown,
