@@ -79,6 +79,60 @@ test "an operator over other data is marked and explained" {
   )
 }
 
+test "a Sort of groups isn't taken for certain to be a Sort of every row" {
+  before = """
+    Sort loops=1 time=52
+      HashAggregate loops=1 time=50
+        Seq Scan on orders loops=1 time=20
+    """
+  after = """
+    GroupAggregate loops=1 time=230
+      Sort loops=1 time=220
+        Seq Scan on orders loops=1 time=20
+    """
+  expect_report(before, after, """
+    Total: 52.000 -> 230.000 (+178.000). All times are in milliseconds.
+
+      change  own before  own after  loops  lines  match      operator            notes
+    +198.000       2.000    200.000  1      1/2    uncertain  Sort                moved
+     -30.000      30.000          -  1      2/-    removed    HashAggregate
+     +10.000           -     10.000  1      -/1    new        GroupAggregate
+       0.000      20.000     20.000  1      3/3    matched    Seq Scan on orders
+
+    moved: it has the same name and table, but its inputs or its place changed
+    """)
+}
+
+test "a Sort that has passed a changed aggregate leaves the steps around them certain" {
+  before = """
+    Limit loops=1 time=236
+      GroupAggregate loops=1 time=235
+        Sort loops=1 time=225
+          Filter loops=1 time=25
+            Seq Scan on orders loops=1 time=20
+    """
+  after = """
+    Limit loops=1 time=61
+      Sort loops=1 time=60
+        HashAggregate loops=1 time=58
+          Filter loops=1 time=28
+            Seq Scan on orders loops=1 time=21
+    """
+  expect_report(before, after, """
+    Total: 236.000 -> 61.000 (-175.000). All times are in milliseconds.
+
+      change  own before  own after  loops  lines  match      operator            notes
+    -198.000     200.000      2.000  1      3/2    uncertain  Sort                moved
+     +30.000           -     30.000  1      -/3    new        HashAggregate
+     -10.000      10.000          -  1      2/-    removed    GroupAggregate
+      +2.000       5.000      7.000  1      4/4    matched    Filter
+      +1.000      20.000     21.000  1      5/5    matched    Seq Scan on orders
+       0.000       1.000      1.000  1      1/1    matched    Limit
+
+    moved: it has the same name and table, but its inputs or its place changed
+    """)
+}
+
 test "a change of less than a microsecond isn't rounded away" {
   report = compare(parse("A loops=1 time=1"), parse("A loops=1 time=1.000002"))
   expect report.contains("+0.000002    1.000000   1.000002")
