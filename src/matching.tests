@@ -228,6 +228,53 @@ test "whatever has moved, certain matches agree on which of them is above which"
   }
 }
 
+// Two edits of one plan, so each has steps that the other lacks.
+fn rival_edits(edit rng: Rng) -> (Model, Model) {
+  original = Model.random(edit rng)
+  var rivals = List.filled(2, original)
+  for edit model in rivals {
+    for _ in 0..rng.below(6) {
+      id = model.operators.size
+      model.insert_step(edit rng)
+      if rng.below(4) > 0 { model.operators[id].title = "Step {rng.below(9)}" }
+    }
+
+    model.swap_inputs(edit rng)
+  }
+
+  (rivals[0], rivals[1])
+}
+
+fn is_matched(row: Row) -> Bool {
+  row.before is not none and row.after is not none and row.doubt is none
+}
+
+// A pair's ids, if it has no table of its own.
+fn tableless_pair(row: Row, before: Model) -> (Size, Size)? {
+  (earlier, later) = (try row.before, try row.after)
+  if before.operators[earlier].title.contains(" on ") { none } else { (earlier, later) }
+}
+
+fn is_between_removed_and_new(row: Row, rows: [Row], before: Model, after: Model) -> Bool {
+  (earlier, later) = tableless_pair(row, before) else return false
+  removed = rows.filter(other => other.after is none).filter_map(other => other.before)
+  new = rows.filter(other => other.before is none).filter_map(other => other.after)
+  (removed.any(id => before.is_input(id, earlier)) and new.any(id => after.is_input(later, id)))
+    or (removed.any(id => before.is_input(earlier, id))
+      and new.any(id => after.is_input(id, later)))
+}
+
+test "no step between a removed operator and a new one is matched" (seed: u64) {
+  var rng = random.new(seed)
+  for _ in 0..plans_per_seed {
+    (before, after) = rival_edits(edit rng)
+    rows = rows_by_id(before, after)
+    for row in rows.filter(is_matched) {
+      expect not is_between_removed_and_new(row, rows, before, after)
+    }
+  }
+}
+
 test "most matches are certain, even among so many like operators" {
   var rng = random.new(1), pairs = List<Row>()
   for _ in 0..200 {

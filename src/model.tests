@@ -98,6 +98,10 @@ pub fn Model.reaches(self, from: Int, to: Int) -> Bool {
   from == to or @operators[from].inputs.any(input => @reaches(input.id, to))
 }
 
+pub fn Model.is_input(self, id: Int, caller: Int) -> Bool {
+  @operators[caller].inputs.any(input => input.id == id)
+}
+
 pub fn Model.swap_inputs(edit self, edit rng: Rng) {
   for edit made in @operators { rng.shuffle(edit made.inputs) }
 }
