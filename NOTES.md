@@ -10,9 +10,6 @@
   Raising it to zero would count time that the query never took.
 - **Does "change" have a sign?** The ranking goes by its size, so a large speedup comes before a
   small slowdown.
-- **Is a step the same one if the steps around it were all replaced?** A Sort over a HashAggregate
-  and a Sort under a GroupAggregate are `matched`, since that looks like one removal and one
-  insertion. Doubting it would also doubt a step that really stayed between two such edits.
 - **Should a branch that gains or loses a reference put its callers in doubt?** It doesn't, so that
   an inserted reference leaves them certain. But then a Limit that was over that branch, and is now
   over another table, is still `matched`.

@@ -7,12 +7,21 @@ import ./steps { Fingerprint, Step, fingerprint_of, marks_above, marks_below, st
 
 pub fn match_plans(before: Plan, after: Plan) -> Pairing {
   steps = steps_of(before, after)
+  var pairing = Pairing(before.size(), after.size())
+  pair_steps(edit pairing, steps)
+
+  // This comes last, since a pair that's in doubt no longer puts those that it contradicts in
+  // doubt.
+  doubt_changed_neighbors(edit pairing, steps)
+  pairing
+}
+
+fn pair_steps(edit pairing: Pairing, steps: [Step]) {
   titles = steps.map(step => step.operator.title())
   marks = table_marks(steps)
   (classes, is_detached) = classify(steps, marks)
   tables = marks_below(steps, marks, is_detached)
 
-  var pairing = Pairing(before.size(), after.size())
   for _, group in unpaired_groups(pairing, steps, at => some(classes[at])) {
     if group is [first, second] and first.side != second.side {
       pairing.pair(first.position, second.position)
@@ -32,7 +41,6 @@ pub fn match_plans(before: Plan, after: Plan) -> Pairing {
 
   doubt_changed_tables(edit pairing, steps, is_detached)
   doubt_changed_places(edit pairing, steps, is_detached)
-  pairing
 }
 
 fn guess_joins(edit pairing: Pairing, steps: [Step], tables: [Fingerprint]) {
@@ -54,8 +62,7 @@ fn doubt_changed_tables(edit pairing: Pairing, steps: [Step], is_detached: [Bool
   sources = marks_below(steps, marks, is_detached)
   table_counts = steps.map(step => u64(Int(step.operator.table is not none)))
   tables = marks_below(steps, table_counts, is_detached)
-  for (before, after) in certain_steps(pairing) {
-    if steps[before].operator.table is not none { continue }
+  for (before, after) in certain_tableless_steps(pairing, steps) {
     share_no_table = sources[before] == 0 and tables[before] != 0 and tables[after] != 0
     if sources[before] != sources[after] or share_no_table { pairing.doubt_pair(before, :moved) }
   }
@@ -79,6 +86,26 @@ fn doubt_changed_places(edit pairing: Pairing, steps: [Step], is_detached: [Bool
   }
 }
 
+// A step that lost a neighbor below and gained one above, or the reverse, may have passed an
+// operator that changed its name, as when a sort of groups becomes a sort of rows for grouping.
+fn doubt_changed_neighbors(edit pairing: Pairing, steps: [Step]) {
+  is_unpaired = steps.map(step => not pairing.is_paired(step.side, step.position))
+  var is_over_unpaired = List.filled(steps.size, false)
+  var is_under_unpaired = List.filled(steps.size, false)
+  for at, step in steps {
+    for caller in step.callers {
+      if is_unpaired[at] { is_over_unpaired[caller] = true }
+      if is_unpaired[caller] { is_under_unpaired[at] = true }
+    }
+  }
+
+  for (before, after) in certain_tableless_steps(pairing, steps) {
+    has_sunk = is_over_unpaired[before] and is_under_unpaired[after]
+    has_risen = is_under_unpaired[before] and is_over_unpaired[after]
+    if has_sunk or has_risen { pairing.doubt_pair(before, :moved) }
+  }
+}
+
 // Returns each pair's positions in the list of steps.
 fn paired_steps(pairing: Pairing) -> List<(Size, Size)> {
   var pairs = List<(Size, Size)>()
@@ -91,6 +118,10 @@ fn paired_steps(pairing: Pairing) -> List<(Size, Size)> {
 
 fn certain_steps(pairing: Pairing) -> List<(Size, Size)> {
   paired_steps(pairing).filter(((before, _)) => pairing.doubt(:before, before) is none)
+}
+
+fn certain_tableless_steps(pairing: Pairing, steps: [Step]) -> List<(Size, Size)> {
+  certain_steps(pairing).filter(((before, _)) => steps[before].operator.table is none)
 }
 
 // Pairs steps that have the same key, and leaves out those that have none. A step that lost to a

@@ -145,6 +145,27 @@ test "two reads of a table that have traded methods are uncertain" {
   ) == "1, 2 moved, 5 moved, 4 moved, 3 moved"
 }
 
+test "a step between a removed one and a new one is uncertain, even if they are too" {
+  expect origins(
+    "Sort\n  Hash\n    Hash loops=1 time=1\n      Scan on a",
+    "Group\n  Sort\n    Hash loops=1 time=1\n      Scan on a",
+  ) == "new, 1 moved, 3 alike, 4, removed 2 alike"
+}
+
+test "a subplan's top is directly below each of its callers" {
+  before = "Append\n  @s\n  Limit\n    @s\n@s:\n  Sort\n    Scan on a"
+  after = "Append\n  @s\n@s:\n  Sort\n    Filter\n      Scan on a"
+  expect origins(before, after) == "1, 6 moved, new, 7, removed 3"
+  expect origins(after, before) == "1, new, 4 moved, 6, removed 5"
+}
+
+test "a step stays certain if it has a table, or isn't between a removed step and a new one" {
+  expect origins("Read on t\n  Hash", "Group\n  Read on t") == "new, 1, removed 2"
+  expect origins("Sort\n  Hash", "Sort\n  Group") == "1, new, removed 2"
+  expect origins("Hash\n  Sort", "Group\n  Sort") == "new, 2, removed 1"
+  expect origins("Sort", "Hash\n  Sort\n    Group") == "new, 1, new"
+}
+
 test "another way to read a table or to join the same inputs is an uncertain match" {
   expect origins(
     "Hash Join\n  Seq Scan on a\n  Hash\n    Seq Scan on b",
@@ -158,10 +179,16 @@ test "operators with nothing in common aren't paired" {
 }
 
 // The report's rows for two models, with the models' ids in place of positions.
-fn rows_by_id(before_model: Model, after_model: Model) -> List<Row> {
+fn rows_by_id(before: Model, after: Model) -> List<Row> { rows_from(match_plans, before, after) }
+
+fn rows_from(
+  matcher: fn(Plan, Plan) -> Pairing,
+  before_model: Model,
+  after_model: Model,
+) -> List<Row> {
   (earlier, later) = (before_model.write(), after_model.write())
   (before, after) = (parse(earlier.text()), parse(later.text()))
-  rank(before, after, match_plans(before, after)).map(row => Row {
+  rank(before, after, matcher(before, after)).map(row => Row {
     ..row,
     before: row.before.map(at => Size(earlier.ids[before.nodes[at].operator.line])),
     after: row.after.map(at => Size(later.ids[after.nodes[at].operator.line])),
@@ -264,14 +291,23 @@ fn is_between_removed_and_new(row: Row, rows: [Row], before: Model, after: Model
       and new.any(id => after.is_input(id, later)))
 }
 
-test "no step between a removed operator and a new one is matched" (seed: u64) {
+fn match_without_last_doubts(before: Plan, after: Plan) -> Pairing {
+  var pairing = Pairing(before.size(), after.size())
+  pair_steps(edit pairing, steps_of(before, after))
+  pairing
+}
+
+test "a match between a removed operator and a new one is doubted, and no other row changes" (
+  seed: u64,
+) {
   var rng = random.new(seed)
   for _ in 0..plans_per_seed {
     (before, after) = rival_edits(edit rng)
-    rows = rows_by_id(before, after)
-    for row in rows.filter(is_matched) {
-      expect not is_between_removed_and_new(row, rows, before, after)
-    }
+    rows = rows_from(match_without_last_doubts, before, after)
+    expect rows_by_id(before, after) == rows.map(row => {
+      has_moved = is_between_removed_and_new(row, rows, before, after)
+      Row { ..row, doubt: if is_matched(row) and has_moved { some(:moved) } else { row.doubt } }
+    })
   }
 }
 
