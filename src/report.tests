@@ -133,6 +133,39 @@ test "a Sort that has passed a changed aggregate leaves the steps around them ce
     """)
 }
 
+test "a step that has left a shared subplan for another table is uncertain" {
+  before = """
+    Append loops=1 time=30
+      Limit loops=1 time=12
+        @s loops=1
+      Filter loops=1 time=13
+        @s loops=1
+    @s:
+      Seq Scan on orders loops=2 time=10
+    """
+  after = """
+    Append loops=1 time=91
+      Limit loops=1 time=72
+        Seq Scan on payments loops=1 time=50
+      Filter loops=1 time=14
+        @s loops=1
+    @s:
+      Seq Scan on orders loops=1 time=10
+    """
+  expect_report(before, after, """
+    Total: 30.000 -> 91.000 (+61.000). All times are in milliseconds.
+
+     change  own before  own after  loops   lines  match      operator              notes
+    +50.000           -     50.000  1       -/3    new        Seq Scan on payments
+    +20.000       2.000     22.000  1       2/2    uncertain  Limit                 moved
+    -10.000      20.000     10.000  2 -> 1  7/7    matched    Seq Scan on orders
+     +1.000       3.000      4.000  1       4/4    matched    Filter
+      0.000       5.000      5.000  1       1/1    matched    Append
+
+    moved: it has the same name and table, but its inputs or its place changed
+    """)
+}
+
 test "a change of less than a microsecond isn't rounded away" {
   report = compare(parse("A loops=1 time=1"), parse("A loops=1 time=1.000002"))
   expect report.contains("+0.000002    1.000000   1.000002")
