@@ -255,7 +255,7 @@ test "whatever has moved, certain matches agree on which of them is above which"
   }
 }
 
-// Two edits of one plan, so each has steps that the other lacks.
+// Two edits of one plan, so each has steps and references that the other lacks.
 fn rival_edits(edit rng: Rng) -> (Model, Model) {
   original = Model.random(edit rng)
   var rivals = List.filled(2, original)
@@ -264,6 +264,10 @@ fn rival_edits(edit rng: Rng) -> (Model, Model) {
       id = model.operators.size
       model.insert_step(edit rng)
       if rng.below(4) > 0 { model.operators[id].title = "Step {rng.below(9)}" }
+    }
+
+    for _ in 0..rng.below(8) {
+      model.add_input(edit rng, rng.below(original.operators.size), "t{rng.below(4)}")
     }
 
     model.swap_inputs(edit rng)
@@ -289,6 +293,22 @@ fn is_between_removed_and_new(row: Row, rows: [Row], before: Model, after: Model
   (removed.any(id => before.is_input(id, earlier)) and new.any(id => after.is_input(later, id)))
     or (removed.any(id => before.is_input(earlier, id))
       and new.any(id => after.is_input(id, later)))
+}
+
+fn is_over_other_tables(row: Row, before: Model, after: Model) -> Bool {
+  (earlier, later) = tableless_pair(row, before) else return false
+  (was, now) = (before.tables(earlier), after.tables(later))
+  not was.is_empty() and not now.is_empty() and not was.has_any(now)
+}
+
+test "no step is matched if the tables below it have all changed" (seed: u64) {
+  var rng = random.new(seed)
+  for _ in 0..plans_per_seed {
+    (before, after) = rival_edits(edit rng)
+    for row in rows_by_id(before, after).filter(is_matched) {
+      expect not is_over_other_tables(row, before, after)
+    }
+  }
 }
 
 fn match_without_last_doubts(before: Plan, after: Plan) -> Pairing {

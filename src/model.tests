@@ -94,6 +94,26 @@ fn Model.insert_in_subplan(edit self, id: Int, old_top: Int) {
   @operators[id].inputs.push(Input { id: old_top, loops })
 }
 
+// Gives an operator one more input: a scan of this table, or any branch that has run already.
+pub fn Model.add_input(edit self, edit rng: Rng, parent: Int, table: Str) {
+  other = rng.below(@operators.size)
+  input = if rng.below(2) == 0 and not @reaches(other, parent) {
+    Input { id: other, loops: 0 }
+  } else {
+    Input { id: @add(edit rng, ["Scan on {table}"], 1), loops: 1 }
+  }
+
+  @operators[parent].inputs.push(input)
+}
+
+// The tables that an operator and all below it read.
+pub fn Model.tables(self, id: Int) -> Set<Text> {
+  var tables = Set<Text>()
+  if @operators[id].title.cut_text(" on ").1 is some(table) { tables.add(table) }
+  for input in @operators[id].inputs { tables.add_all(@tables(input.id)) }
+  tables
+}
+
 pub fn Model.reaches(self, from: Int, to: Int) -> Bool {
   from == to or @operators[from].inputs.any(input => @reaches(input.id, to))
 }
