@@ -10,9 +10,6 @@
   Raising it to zero would count time that the query never took.
 - **Does "change" have a sign?** The ranking goes by its size, so a large speedup comes before a
   small slowdown.
-- **Should a branch that gains or loses a reference put its callers in doubt?** It doesn't, so that
-  an inserted reference leaves them certain. But then a Limit that was over that branch, and is now
-  over another table, is still `matched`.
 - **Is a tree that's drawn with `|` or `->` bad indentation?** Those marks are read as part of the
   name, and only the spaces before them give the depth. So such a plan is refused or read too flat.
   Refusing them all would also refuse names that begin with a symbol.
@@ -54,7 +51,7 @@
 - Renaming a subplan changes nothing in the report. If a branch has a different number of references
   in the two plans, its callers aren't used to tell its operators apart, nor its operators to tell
   them apart. A branch that's written in place has one reference. Other operators that look like the
-  branch's first ones may be uncertain too.
+  branch's first ones may be uncertain too, and so is a caller whose tables have all changed.
 - Operators with the same name and table are paired until one plan runs out of them, wherever they
   are. So a Sort that was dropped here and one that was added there are one uncertain row, if they
   differ in the tables below them or in their place among the other certain matches.

@@ -4,15 +4,19 @@ import ./closest { Candidate, closest_pairs }
 import ./pairing { Doubt, Pairing }
 import ./plan { Plan }
 import ./steps { Fingerprint, Step, fingerprint_of, marks_above, marks_below, steps_of }
+import ./tables { over_other_tables }
 
 pub fn match_plans(before: Plan, after: Plan) -> Pairing {
   steps = steps_of(before, after)
   var pairing = Pairing(before.size(), after.size())
   pair_steps(edit pairing, steps)
 
-  // This comes last, since a pair that's in doubt no longer puts those that it contradicts in
-  // doubt.
+  // These come last, since a pair that's in doubt no longer puts others in doubt.
   doubt_changed_neighbors(edit pairing, steps)
+  for (earlier, _) in over_other_tables(steps, certain_tableless_steps(pairing, steps)) {
+    pairing.doubt_pair(earlier, :moved)
+  }
+
   pairing
 }
 

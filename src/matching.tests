@@ -166,6 +166,14 @@ test "a step stays certain if it has a table, or isn't between a removed step an
   expect origins("Sort", "Hash\n  Sort\n    Group") == "new, 1, new"
 }
 
+test "a step that has left a subplan stays certain if it keeps a table, or has none now" {
+  subplan = "\n  @s\n@s:\n  Join\n    Scan on a\n    @t\n@t:\n  Scan on b"
+  before = "Append\n  Limit\n    @s" + subplan
+  expect origins(before, "Append\n  Limit\n    {each("Index Scan on b", "Result")}" + subplan)
+    == "1, 2, new, 6, 7, 10"
+  expect origins(before, "Append\n  Limit\n    Scan on c" + subplan) == "1, 2 moved, new, 6, 7, 10"
+}
+
 test "another way to read a table or to join the same inputs is an uncertain match" {
   expect origins(
     "Hash Join\n  Seq Scan on a\n  Hash\n    Seq Scan on b",
@@ -317,15 +325,14 @@ fn match_without_last_doubts(before: Plan, after: Plan) -> Pairing {
   pairing
 }
 
-test "a match between a removed operator and a new one is doubted, and no other row changes" (
-  seed: u64,
-) {
+test "changed neighbors or tables put a match in doubt, and change no other row" (seed: u64) {
   var rng = random.new(seed)
   for _ in 0..plans_per_seed {
     (before, after) = rival_edits(edit rng)
     rows = rows_from(match_without_last_doubts, before, after)
     expect rows_by_id(before, after) == rows.map(row => {
       has_moved = is_between_removed_and_new(row, rows, before, after)
+        or is_over_other_tables(row, before, after)
       Row { ..row, doubt: if is_matched(row) and has_moved { some(:moved) } else { row.doubt } }
     })
   }

@@ -73,3 +73,21 @@ check_shape hubs_of_estimates 40002 'BEGIN {
   print "@all:"; op(1, "Scan on a", 1000000)
   for (i = 1; i <= 20000; i++) { print "@s" i ":"; op(1, "Scan on t" i, 100) }
 }'
+
+# A Limit leaves a long chain of subplans, which each read a table, for a table that's new.
+for later in 0 1; do
+  awk -v later=$later 'BEGIN {
+    fields = " loops=1 time=0"
+    print "Append" fields "\n  @s1\n  Limit" fields
+    print later ? "    Scan on other" fields : "    @s1"
+    for (i = 1; i <= 50000; i++) {
+      print "@s" i ":\n  Join" fields "\n    Scan on t" i fields
+      if (i < 50000) print "    @s" (i + 1)
+    }
+  }' > "left_chain.$later"
+done
+
+"$PROGRAM" left_chain.0 left_chain.1 > out
+grep -Eq ' uncertain +Limit +moved$' out || { echo "left_chain: $(grep Limit out)"; exit 1; }
+matched=$(grep -c ' matched ' out)
+[ "$matched" = 100001 ] || { echo "left_chain: $matched of 100001 operators are matched"; exit 1; }

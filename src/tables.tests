@@ -1,0 +1,38 @@
+import random { Rng }
+import ./operator { Operator }
+import ./pairing { Side }
+
+// With so many scans and tables, the search takes several batches.
+const tableless_count = 100
+const plan_size = 400
+const table_count = 250
+
+// The steps that have no table come first. One step in four has a second caller.
+fn add_random_plan(edit steps: List<Step>, edit rng: Rng, side: Side) {
+  top = steps.size
+  for position in 0..plan_size {
+    table: Text? = if position < tableless_count { none } else { "t{rng.below(table_count)}" }
+    operator = Operator { line: position + 1, name: "Step", table, loops: 1, per_loop: 0 }
+    caller_count = if position == 0 { 0 } else { 1 + Int(rng.below(4) == 0) }
+    callers = List.filled_by(caller_count, _ => Size(top + rng.below(position)))
+    steps.push(Step { side, position, operator, own: 0, callers })
+  }
+}
+
+test "it finds the same pairs as a set of tables for each step would" (seed: u64) {
+  var rng = random.new(seed), steps = List<Step>()
+  for side in Side.all { add_random_plan(edit steps, edit rng, side) }
+  var below = List.filled(steps.size, Set<Text>())
+  for at, step in reverse steps {
+    if step.operator.table is some(table) { below[at].add(table) }
+    for caller in step.callers { below[caller] = below[caller].union(below[at]) }
+  }
+
+  var partners = List.filled_by(tableless_count, at => Size(plan_size + at))
+  if rng.below(2) == 0 { rng.shuffle(edit partners) }
+  pairs = List.filled_by(tableless_count, at => (Size(at), partners[at]))
+  expect below[0].intersection(below[plan_size]).size > batch_size
+  expect over_other_tables(steps, pairs) == pairs.filter(((before, after)) => {
+    below[before].size > 0 and below[after].size > 0 and not below[before].has_any(below[after])
+  })
+}
