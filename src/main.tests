@@ -1,6 +1,6 @@
 // These tests run the real main on a simulated machine.
 import tasks
-import server/scenarios { CommandResult, run_command, start_command }
+import server/scenarios { CommandResult, run_command, start_command, write_file }
 import ./parse { parse }
 import ./report
 
@@ -34,6 +34,34 @@ test "bad indentation in either plan is refused with the file and the line" with
   with_tool(() => {
     expect run_command("bad slow") == CommandResult { exit_code: 1, stderr }
     expect run_command("fast bad") == CommandResult { exit_code: 1, stderr }
+  })
+}
+
+fn expect_refusal(before: Str, after: Str, message: Str) {
+  write_file("before.plan", before)
+  write_file("after.plan", after)
+  expect run_command("before.plan after.plan")
+    == CommandResult { exit_code: 1, stderr: "plandiff: {message}\n" }
+}
+
+test "a tree whose branches are drawn is refused" with scenarios {
+  plain = """
+    Hash Join loops=1 time=100
+      Hash loops=1 time=40
+        Seq Scan on customers loops=1 time=30
+      Seq Scan on orders loops=1 time=20
+    """
+  with_bars = """
+    Hash Join loops=1 time=100
+      |- Hash loops=1 time=40
+      |  `- Seq Scan on customers loops=1 time=30
+      `- Seq Scan on orders loops=1 time=20
+    """
+  with_corner = plain.replace("    Seq Scan", "  └─ Seq Scan")
+  problem = "bad indentation: indent with spaces alone, and don't draw the branches"
+  with_tool(() => {
+    expect_refusal(with_bars, plain, "before.plan: line 2: {problem}")
+    expect_refusal(plain, with_corner, "after.plan: line 3: {problem}")
   })
 }
 

@@ -171,6 +171,30 @@ test "a change of less than a microsecond isn't rounded away" {
   expect report.contains("+0.000002    1.000000   1.000002")
 }
 
+test "a name may begin with a symbol, and have a bar or a hyphen later on" {
+  before = """
+    Append loops=1 time=10
+      *VALUES* loops=1 time=4
+      <derived2> loops=1 time=3
+      Index-Only Scan on a|b loops=1 time=2
+    """
+  after = """
+    Append loops=1 time=16
+      *VALUES* loops=1 time=7
+      <derived2> loops=1 time=5
+      Index-Only Scan on a|b loops=1 time=3
+    """
+  expect_report(before, after, """
+    Total: 10.000 -> 16.000 (+6.000). All times are in milliseconds.
+
+    change  own before  own after  loops  lines  match    operator                notes
+    +3.000       4.000      7.000  1      2/2    matched  *VALUES*
+    +2.000       3.000      5.000  1      3/3    matched  <derived2>
+    +1.000       2.000      3.000  1      4/4    matched  Index-Only Scan on a|b
+     0.000       1.000      1.000  1      1/1    matched  Append
+    """)
+}
+
 test "a name can't send commands to the terminal" {
   plan = parse("A\u{1b}[2J loops=1 time=1")
   expect not compare(plan, plan).contains("\u{1b}")
