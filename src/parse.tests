@@ -127,6 +127,18 @@ test "with a line shifted, a plan with subplans is read as it's drawn or refused
   }
 }
 
+test "with a branch drawn anywhere in a line's indentation, a plan is refused there" (seed: u64) {
+  var rng = random.new(seed)
+  for branch in ["|- ", "|  `- ", "\\_ ", "->  ", "+-", "> ", "↳ ", "│ ", "└─ "] {
+    var lines = Model.random(edit rng).write().lines
+    at = rng.below(lines.size)
+    lines[at] = " ".repeat(rng.below(indent_of(lines[at]) + 1)) + branch + lines[at].trim_start()
+    found = refusal(lines.join("\n"))
+    expect found?.line == at + 1
+    expect found?.problem.message.starts_with("bad indentation: indent with spaces alone") == true
+  }
+}
+
 test "a subplan whose time can't be counted exactly once is refused" {
   expect refusal(timed(["@s:", "  B"])) == Refusal { line: 1, problem: :no_top }
   expect refusal(timed(["A", "  @s"])) == Refusal { line: 2, problem: :unknown_subplan }

@@ -44,6 +44,19 @@ test "no character that a terminal doesn't draw is taken for the start of a name
   }
 }
 
+test "of the characters that are drawn, just those that draw branches can't begin a name" {
+  for code in 0x21..=0x27ff {
+    char = Char.of(u32(code)) else panic("surrogates come later")
+    is_drawn = unicode.is_printable(char) and unicode.char_width(char) > 0
+    if not is_drawn or indentation_size("{char}") > 0 or char is '@' | '=' { continue }
+    draws_branch = "|`\\-+>".contains("{char}") or char is '←'..='⇿' | '─'..='╿'
+    problem = problem_in("  {char}Sort loops=1 time=1")
+    expect (code, problem?.message.contains("indent with spaces alone"))
+      == (code, if draws_branch { some(true) } else { none })
+    expect problem_in("  A{char} {char} on {char} loops=1 time=1") is none
+  }
+}
+
 test "a name may begin with a letter of any script, a digit or a symbol" {
   name = each("Sort", "Étape", "排序", "2-way Merge", "$group", "*SELECT*", "⋈")
   sort = Operator { line: 1, name, table: none, loops: 0, per_loop: 0 }
