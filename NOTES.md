@@ -10,9 +10,6 @@
   Raising it to zero would count time that the query never took.
 - **Does "change" have a sign?** The ranking goes by its size, so a large speedup comes before a
   small slowdown.
-- **Is a tree that's drawn with `|` or `->` bad indentation?** Those marks are read as part of the
-  name, and only the spaces before them give the depth. So such a plan is refused or read too flat.
-  Refusing them all would also refuse names that begin with a symbol.
 - **Should an operator with `loops=0` ever pay for a subplan?** It does if its reference gives no
   loops and no caller has any room, since they then share evenly. Its row says `estimated`.
 - **May a swap move a microsecond of an estimate?** It can between callers with equal room, which

@@ -3,6 +3,7 @@
 pub table Problem  | message: Str {
   not_utf8         | "the line isn't UTF-8"
   not_spaces       | "bad indentation: indent with spaces, and not tabs or other blanks"
+  drawn_branch     | "bad indentation: indent with spaces alone, and don't draw the branches"
   odd_indent       | "bad indentation: each level is two spaces"
   too_deep         | "bad indentation: the line is more than one level below the line above"
   indented_top     | "bad indentation: the first line can't be indented"

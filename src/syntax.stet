@@ -27,6 +27,7 @@ pub fn read_line(bytes: [u8], number: Int) -> Line? {
   content = text[indentation_size(text)..]
   if content.is_empty() or content.starts_with("#") { return none }
 
+  if draws_branch(bytes) { fail Problem.drawn_branch }
   depth = depth_of(bytes[..text.size - content.size])
   if not starts_visibly(bytes[2 * depth..]) { fail Problem.not_spaces }
   words = content.words().list()
@@ -49,6 +50,14 @@ fn indentation_size(text: Str) -> Size {
   }
 
   size
+}
+
+// Marks such as `|- ` stand for levels, which would be lost if they were read as part of a name.
+fn draws_branch(line: [u8]) -> Bool {
+  (first, _) = line.decode_char(line.skip(0, " ")) else panic("the line is UTF-8, and isn't blank")
+  is_arrow = first is '\u{2190}'..='\u{21ff}'
+  is_box_drawing = first is '\u{2500}'..='\u{257f}'
+  first is '|' | '`' | '\\' | '-' | '+' | '>' or is_arrow or is_box_drawing
 }
 
 const blank_braille = '\u{2800}'
