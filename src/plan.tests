@@ -104,3 +104,70 @@ test "where loops are left out, own times are right or marked, and none is below
     }
   }
 }
+
+// It runs a scan, and refers to each subplan with these loops.
+type Caller { loops: Int, time: Int, scan_time: Int, references: List<Int?> }
+
+// Each loop of a subplan takes a millisecond.
+const subplan_count = 2
+const subplan_loops = 12
+
+fn plan_with(callers: [Caller]) -> Text {
+  var text = "Append loops=1 time=99\n"
+  for caller in callers {
+    text.add("  Caller loops={caller.loops} time={caller.time}\n")
+    text.add("    Scan loops=1 time={caller.scan_time}\n")
+    for subplan, given in caller.references {
+      text.add("    @s{subplan}{given.map(loops => " loops={loops}") else ""}\n")
+    }
+  }
+
+  for subplan in 0..subplan_count {
+    text.add("@s{subplan}:\n  Scan loops={subplan_loops} time=1\n")
+  }
+
+  text
+}
+
+// The callers who pay for the loops of a subplan that no reference gives.
+fn payers_of(callers: [Caller], subplan: Int) -> List<Int> {
+  silent = List
+    .filled_by(callers.size, at => Int(at))
+    .filter(at => callers[at].references[subplan] is none)
+  running = silent.filter(at => callers[at].loops > 0)
+  if running.is_empty() { silent } else { running }
+}
+
+test "loops that are left out are paid for by callers that ran, if there are any" (seed: u64) {
+  var rng = random.new(seed)
+  for _ in 0..10 {
+    // The first caller gives no loops, so that they always add up.
+    var callers = List.filled_by(1 + rng.below(4), at => Caller {
+      loops: rng.below(3),
+      time: 5 * rng.below(3),
+      scan_time: 10 * rng.below(3),
+      references: List.filled_by(subplan_count, _ => if at > 0 and rng.below(3) == 0 {
+        some(Int(rng.below(3)))
+      } else {
+        none
+      }),
+    })
+
+    rng.shuffle(edit callers)
+    plan = parse(plan_with(callers))
+    expect plan.own.sum() == plan.total()
+    for at, caller in callers {
+      var own = caller.loops * caller.time - caller.scan_time, is_estimated = false
+      for subplan, given in caller.references {
+        payers = payers_of(callers, subplan)
+        rest = subplan_loops - callers.sum(other => other.references[subplan] else 0)
+        own -= if payers == [at] { rest } else { given else 0 }
+        if payers.has(at) and payers.size > 1 { is_estimated = true }
+      }
+
+      position = 1 + 2 * at
+      expect plan.estimated.has(position) == is_estimated
+      if not is_estimated { expect plan.own[position] == own * 1_000_000 }
+    }
+  }
+}
