@@ -10,8 +10,6 @@
   Raising it to zero would count time that the query never took.
 - **Does "change" have a sign?** The ranking goes by its size, so a large speedup comes before a
   small slowdown.
-- **Should an operator with `loops=0` ever pay for a subplan?** It does if its reference gives no
-  loops and no caller has any room, since they then share evenly. Its row says `estimated`.
 - **May a swap move a microsecond of an estimate?** It can between callers with equal room, which
   then show changes of 0.001. Only shares that don't add up exactly would avoid that in every case.
 
@@ -27,7 +25,8 @@
    except across a reference to a branch that has gained or lost one.
 7. Bad indentation is refused with its line number, and never read as some other tree.
 8. A reference pays for the loops that it ran. Where that's estimated, the rows say so, and own
-   times go no further below zero in all than every split would take them.
+   times go no further below zero in all than every split would take them. An operator that
+   never ran pays for none of the loops that are left out, if one that ran leaves them out too.
 
 ## Other rules that a user would notice
 - Times are exact, and never rounded. One that needs more than six decimal places is refused, and so

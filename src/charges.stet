@@ -59,6 +59,31 @@ pub spec fn open_time(node: Node, caller: Int) -> Int {
   if is_silent(node, caller) and is_another_silent(node, caller) { unclaimed_time(node) } else { 0 }
 }
 
+// Returns a subplan's calls, with 0 for the loops that an operator which never ran leaves out. If
+// none of those that leave them out ran, they stay as they are, since one of them has to pay.
+pub fn spare_idle_callers(calls: [Call], nodes: [Node]) -> List<Call> {
+  require every call in calls { call.caller < nodes.size }
+  claim result.size == calls.size
+  claim every at, call in calls {
+    is_spared = call.loops is none
+      and nodes[call.caller].operator.loops == 0
+      and any other in calls {
+        other.loops is none and nodes[other.caller].operator.loops > 0
+      }
+
+    result[at] == if is_spared { Call { ..call, loops: 0 } } else { call }
+  }
+
+  // The rest of the loops aren't left with nobody to pay for them.
+  claim result.any(call => call.loops is none) == calls.any(call => call.loops is none)
+
+  has_payer = calls.any(call => call.loops is none and nodes[call.caller].operator.loops > 0)
+  calls.map(call => {
+    is_idle = nodes[call.caller].operator.loops == 0
+    if is_idle and has_payer { Call { ..call, loops: call.loops else 0 } } else { call }
+  })
+}
+
 // Returns whether each of the operator's loops can be put down to exactly one call.
 pub fn Node.loops_add_up(self) -> Bool {
   if @calls.any(call => call.loops is none) { @loops_left() >= 0 } else { @loops_left() == 0 }

@@ -1,6 +1,6 @@
 // Reads a file as a plan, by joining each subplan to the operators that refer to it.
 import graph
-import ./charges { Call, Node }
+import ./charges { Call, Node, spare_idle_callers }
 import ./outline { Tree }
 import ./plan { Plan }
 import ./problem { Refusal }
@@ -22,8 +22,8 @@ pub fn parse(file: [u8]) -> Plan {
     }
 
     name = tree.name else continue
-    nodes[top].calls = calls_to.get(name)
-      else fail Refusal { line: tree.line, problem: :unused_subplan }
+    calls = calls_to.get(name) else fail Refusal { line: tree.line, problem: :unused_subplan }
+    nodes[top].calls = spare_idle_callers(calls, nodes)
     if not nodes[top].loops_add_up() { fail Refusal { line: tree.line, problem: :loops_mismatch } }
   }
 
