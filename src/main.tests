@@ -65,6 +65,16 @@ test "a tree whose branches are drawn is refused" with scenarios {
   })
 }
 
+test "an operator after a comment that ends in a CR alone is refused" with scenarios {
+  with_tool(
+    () => expect_refusal(
+      "Sort loops=1 time=50\n# saved today\r  Seq Scan on orders loops=1 time=40\n",
+      "Sort loops=1 time=50\r\n  Seq Scan on orders loops=1 time=40\r\n",
+      "before.plan: line 2: there's text after a CR: end each line with LF or CR LF",
+    )
+  )
+}
+
 test "it takes two files that can be read, and its help gives the format" with scenarios {
   with_tool(() => {
     expect run_command("fast x")
