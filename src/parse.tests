@@ -139,6 +139,32 @@ test "with a branch drawn anywhere in a line's indentation, a plan is refused th
   }
 }
 
+test "however its lines end, a plan keeps every operator or is refused at text after a CR" (
+  seed: u64,
+) {
+  var rng = random.new(seed)
+  for _ in 0..10 {
+    written = Model.random(edit rng).write()
+    var lines = copy written.lines
+    for skipped in ["# saved today", "  #", "", " \t"] {
+      lines.insert(rng.below(lines.size + 1), skipped)
+    }
+
+    ends = ["\n", "\r\n", "\r\r\n", "\r \t\n"]
+    odd_one = rng.below(lines.size)
+    for at in 0..lines.size {
+      lines[at] += if at == odd_one { "\r" } else { ends[rng.below(ends.size)] }
+    }
+
+    text = lines.join("")
+    if lines.get(odd_one + 1) is some(next) and not next.is_blank() {
+      expect refusal(text)?.line == odd_one + 1
+    } else {
+      expect callers(text) == callers(written.text())
+    }
+  }
+}
+
 test "a subplan whose time can't be counted exactly once is refused" {
   expect refusal(timed(["@s:", "  B"])) == Refusal { line: 1, problem: :no_top }
   expect refusal(timed(["A", "  @s"])) == Refusal { line: 2, problem: :unknown_subplan }
