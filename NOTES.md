@@ -38,8 +38,9 @@
   two such callers can move a microsecond between them. Callers with no room at all share evenly.
 - A name or a table may be several words, and case matters. The first word `on` begins the table,
   and the first word with `=` begins the fields. A name can't begin with `@` or `#`.
-- Files are UTF-8, and may have a byte-order mark and CR LF line ends. A CR alone doesn't end a
-  line, or a comment. Only the first fault is reported, and then there's no report.
+- Files are UTF-8, and may have a byte-order mark and CR LF line ends. Lines are counted by LF. Any
+  line, even a comment, is refused if a CR in it has more after it than a blank line may hold. Only
+  the first fault is reported, and then there's no report.
 - An invisible character at the start of a line, such as a zero-width space or a color code, is bad
   indentation. So is an accent with no letter, or a private or unassigned character.
 - Subplans may come before or after the main plan, and may refer to each other. One that's unknown,

@@ -2,6 +2,7 @@
 
 pub table Problem  | message: Str {
   not_utf8         | "the line isn't UTF-8"
+  text_after_cr    | "there's text after a CR: end each line with LF or CR LF"
   not_spaces       | "bad indentation: indent with spaces, and not tabs or other blanks"
   drawn_branch     | "bad indentation: indent with spaces alone, and don't draw the branches"
   odd_indent       | "bad indentation: each level is two spaces"

@@ -25,11 +25,17 @@ pub fn read_line(bytes: [u8], number: Int) -> Line? {
 
   text = bytes.utf8() else fail Problem.not_utf8
   content = text[indentation_size(text)..]
-  if content.is_empty() or content.starts_with("#") { return none }
+  if content.is_empty() or content.starts_with("#") {
+    check_line_end(text)
+    return none
+  }
 
   if draws_branch(bytes) { fail Problem.drawn_branch }
   depth = depth_of(bytes[..text.size - content.size])
   if not starts_visibly(bytes[2 * depth..]) { fail Problem.not_spaces }
+
+  // This comes after the indentation's checks, so that a CR there is called bad indentation.
+  check_line_end(text)
   words = content.words().list()
   item: Item = if content.starts_with("@") {
     read_subplan_item(words[0][1..], words[1..])
@@ -50,6 +56,12 @@ fn indentation_size(text: Str) -> Size {
   }
 
   size
+}
+
+// An editor may show what follows a CR as a line of its own, which a comment would swallow.
+fn check_line_end(line: Str) {
+  (_, some(rest)) = line.cut('\r') else return
+  if indentation_size(rest) < rest.size { fail Problem.text_after_cr }
 }
 
 // Marks such as `|- ` stand for levels, which would be lost if they were read as part of a name.

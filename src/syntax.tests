@@ -63,6 +63,15 @@ test "a name may begin with a letter of any script, a digit or a symbol" {
   expect read_line("  {name} loops=0 time=0", 1) == Line { depth: 1, item: :operator(sort) }
 }
 
+test "only blanks may follow a CR, on any kind of line" {
+  line = each("# saved", "Sort loops=1 time=1", "@s:", "  @s")
+  expect read_line("{line}\r \t\r", 1) == read_line(line, 1)
+  expect problem_in("{line}\r{each("x", " #", "\r é\r", "\u{0}")}") == :text_after_cr
+}
+
+expect problem_in(each("\r# saved", "Sort\rloops=1 time=1")) == :text_after_cr
+expect read_line(each("\r\u{a0}", "# saved\r\u{a0}"), 1) is none
+
 test "a malformed operator is refused" {
   expect problem_in([0xff]) == :not_utf8
   expect problem_in("loops=1 time=1") == :no_name
