@@ -1,17 +1,7 @@
 # Notes
 
 ## Open questions about the spec
-- **Whose own time does a shared subplan come out of?** The spec only says that it's counted once.
-  A reference may say how many of the subplan's loops it ran, which settles it. Where several
-  references don't say, the time is shared among them by an estimate, and the report marks it. It
-  goes by the room that each caller has, over all of its subplans together.
-- **What if an operator's children total more than it does?** Rounded averages and parallel workers
-  both cause that. Its own time is shown below zero, as the spec's formula gives it, with a note.
-  Raising it to zero would count time that the query never took.
-- **Does "change" have a sign?** The ranking goes by its size, so a large speedup comes before a
-  small slowdown.
-- **May a swap move a microsecond of an estimate?** It can between callers with equal room, which
-  then show changes of 0.001. Only shares that don't add up exactly would avoid that in every case.
+None.
 
 ## Rules that must always hold
 1. An operator's own time is its time per loop multiplied by its loops, less its children's totals.
@@ -19,8 +9,9 @@
    many places refer to a subplan.
 3. Every operator of both plans is in the report exactly once, so the changes add up to the change
    in the whole query's time.
-4. The biggest change in own time comes first.
-5. Inserting a step or swapping a join's inputs never makes an unchanged operator look new.
+4. The biggest change in own time comes first, whatever its sign.
+5. Inserting a step or swapping a join's inputs never makes an old operator look new. Nor does it
+   ever put one in doubt by README.md's two last rules, on a pair's neighbors and its tables.
 6. A match that's a guess is marked as uncertain. Certain matches agree on which is above which,
    except across a reference to a branch that has gained or lost one.
 7. Bad indentation is refused with its line number, and never read as some other tree.
@@ -31,6 +22,8 @@
 ## Other rules that a user would notice
 - Times are exact, and never rounded. One that needs more than six decimal places is refused, and so
   is an operator's total of more than 2^63 - 1 nanoseconds (292 years).
+- If an operator's children total more than it does, as after rounding or parallel work, its own
+  time is shown below zero, with the note `negative`.
 - The report shows three decimal places, or six if any own time needs them. Unchanged operators are
   listed too, and a slowdown comes before a speedup of the same size.
 - An estimate is in whole microseconds, unless its subplans' or callers' times are finer. The odd
