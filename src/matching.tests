@@ -338,6 +338,16 @@ test "changed neighbors or tables put a match in doubt, and change no other row"
   }
 }
 
+test "insertions and swaps put no match in doubt by its neighbors or its tables" (seed: u64) {
+  var rng = random.new(seed)
+  for _ in 0..plans_per_seed {
+    (before, edited) = plan_and_edit(edit rng)
+    var after = copy edited
+    after.change_times(edit rng)
+    expect rows_by_id(before, after) == rows_from(match_without_last_doubts, before, after)
+  }
+}
+
 test "most matches are certain, even among so many like operators" {
   var rng = random.new(1), pairs = List<Row>()
   for _ in 0..200 {
