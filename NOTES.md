@@ -46,5 +46,6 @@ None.
   are. So a Sort that was dropped here and one that was added there are one uncertain row, if they
   differ in the tables below them or in their place among the other certain matches.
 - Among like operators, equal own times are paired first. The nearest times then choose who's left
-  over, and the others are paired in order of time.
+  over, and the others are paired in order of time. If an inserted scan wins that way, or by a tie,
+  over an old one that has gained a reference, the steps above the old one can be uncertain too.
 - Exact twins, such as two like scans below one join, are uncertain even in identical plans.
