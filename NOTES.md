@@ -1,12 +1,15 @@
 # Notes
 
 ## Open questions about the spec
-None.
+- Before PostgreSQL 17, a prepared statement's `$1` looks just like an InitPlan's result. It's read
+  as the result, as the ticket says. If that makes two InitPlans refer to each other, the plan is
+  refused as circular. Should it be accepted, with one of the references dropped?
 
 ## Rules that must always hold
-1. An operator's own time is its time per loop multiplied by its loops, less its children's totals.
+1. An operator's own time is its total less its children's totals. A total is the time per loop
+   multiplied by the loops, except that PostgreSQL's parallel work is scaled to the Gather's loops.
 2. No work is counted twice or lost. A plan's own times add up to its top operator's total, however
-   many places refer to a subplan.
+   many places refer to a subplan, and with CTEs, InitPlans and workers too.
 3. Every operator of both plans is in the report exactly once, so the changes add up to the change
    in the whole query's time.
 4. The biggest change in own time comes first, whatever its sign.
@@ -18,10 +21,14 @@ None.
 8. A reference pays for the loops that it ran. Where that's estimated, the rows say so, and own
    times go no further below zero in all than every split would take them. An operator that
    never ran pays for none of the loops that are left out, if one that ran leaves them out too.
+9. Every operator in a PostgreSQL plan is in exactly one row, below its true parent, or the file is
+   refused with a line number.
+10. A plan that's valid in our own format is read that way, even if its first operator has
+    `(actual time=` in it, and is never scaled.
 
 ## Other rules that a user would notice
-- Times are exact, and never rounded. One that needs more than six decimal places is refused, and so
-  is an operator's total of more than 2^63 - 1 nanoseconds (292 years).
+- Times are exact, and only a scaled total is rounded. A time that needs more than six decimal places
+  is refused, and so is a total of more than 2^63 - 1 nanoseconds (292 years) before any scaling.
 - If an operator's children total more than it does, as after rounding or parallel work, its own
   time is shown below zero, with the note `negative`.
 - The report shows three decimal places, or six if any own time needs them. Unchanged operators are
@@ -49,3 +56,19 @@ None.
   over, and the others are paired in order of time. If an inserted scan wins that way, or by a tie,
   over an old one that has gained a reference, the steps above the old one can be uncertain too.
 - Exact twins, such as two like scans below one join, are uncertain even in identical plans.
+
+### In PostgreSQL's plans
+The rules above on how names, subplans and indentation are written are for our own format.
+- Only blank lines, `#` comments, `QUERY PLAN` and lines of dashes may come before the top line, and
+  it has no arrow. After it, a `#` line is a detail like any other.
+- An operator or a label is indented by spaces alone. A detail may be indented by any blanks, but a
+  color code or another undrawn character after them is bad indentation, as it could hide an arrow.
+- An ` on ` inside double quotes is part of a name, and doesn't begin the table.
+- A label with no operator is refused at the label's line, and a second operator at its own.
+- If one operator lists several CTEs of one name, a scan takes the last that comes before it in the
+  file, or else the last of all. CTEs or InitPlans that refer to each other are refused.
+- A quote in an operator's details may run over several lines. One that's never closed ends with its
+  line.
+- Below several Gathers, a total is scaled and rounded for each, from the nearest outward. A
+  reference to an InitPlan passes to the outermost one whose input doesn't have that InitPlan.
+- An operator that never ran has the note `parallel` too, if it's in an input that's scaled.
