@@ -48,18 +48,20 @@ pub fn read_line(bytes: [u8], number: Int) -> Line? {
 
 // Counts every kind of blank, so that a pasted no-break or zero-width space can't pass for part of
 // a name, and hide the spaces after it.
-fn indentation_size(text: Str) -> Size {
+pub fn indentation_size(text: Str) -> Size {
   var size = 0
   for char in text.chars {
-    if not char.is_space() and not unicode.is_default_ignorable(char) { break }
+    if not is_blank(char) { break }
     size += char.utf8_size()
   }
 
   size
 }
 
+pub fn is_blank(char: Char) -> Bool { char.is_space() or unicode.is_default_ignorable(char) }
+
 // An editor may show what follows a CR as a line of its own, which a comment would swallow.
-fn check_line_end(line: Str) {
+pub fn check_line_end(line: Str) {
   (_, some(rest)) = line.cut('\r') else return
   if indentation_size(rest) < rest.size { fail Problem.text_after_cr }
 }
@@ -75,7 +77,7 @@ fn draws_branch(line: [u8]) -> Bool {
 const blank_braille = '\u{2800}'
 
 // A character that isn't drawn would hide any spaces after it, as a color code does.
-fn starts_visibly(content: [u8]) -> Bool {
+pub fn starts_visibly(content: [u8]) -> Bool {
   claim if result { content.size > 0 and content[0] > ' ' }
 
   (first, _) = content.decode_char(0) else panic("the line is UTF-8, and isn't blank")

@@ -1,0 +1,120 @@
+// Reads one line of PostgreSQL's EXPLAIN ANALYZE output, without looking at the lines around it.
+import ../nanos
+import ../operator { Operator }
+import ../problem { Problem }
+import ../syntax { check_line_end, indentation_size, is_blank, starts_visibly }
+
+const arrow = "->"
+
+// An operator, and the column where its name starts. Columns are counted from 0.
+pub data Named { operator: Operator, column: Size }
+
+pub type Line = arrow(column: Size, Named) | detail(Text)
+
+// Whether a line may come before the plan: psql's heading or its dashes, a comment or a blank line.
+pub fn is_preamble(line: Str) -> Bool {
+  content = trim_blanks(line)
+  content == "QUERY PLAN" or content.starts_with("#") or content.bytes.all(byte => byte == '-')
+}
+
+pub fn check_preamble(bytes: [u8]) { check_line_end(bytes.utf8() else fail Problem.not_utf8) }
+
+pub fn read_top(bytes: [u8], number: Int) -> Named {
+  text = bytes.utf8() else fail Problem.not_utf8
+  if text[skip_spaces(text, 0)..].starts_with(arrow) { fail Problem.misplaced }
+  read_named(text, 0, number)
+}
+
+// Reads any line after the top one.
+pub fn read_line(bytes: [u8], number: Int) -> Line {
+  text = bytes.utf8() else fail Problem.not_utf8
+  content = trim_blanks(text)
+  if content.starts_with(arrow) {
+    column = skip_spaces(text, 0)
+    return :arrow(column, read_named(text, column + arrow.size, number))
+  }
+
+  check_line_end(text)
+
+  // Either of these may be an operator, which would be lost if it were taken for a detail.
+  if not content.is_empty() and not starts_visibly(content) { fail Problem.not_spaces }
+  if cut_timing(content) is not none { fail Problem.no_arrow }
+  :detail(content)
+}
+
+pub fn trim_blanks(text: Str) -> Str {
+  var content = text[indentation_size(text)..]
+  loop {
+    var shorter = content
+    if not (shorter.next_back() is some(last) and is_blank(last)) { return content }
+    content = shorter
+  }
+}
+
+// Returns the column of the first character from here on that isn't a space. It has to be drawn.
+fn skip_spaces(text: Str, from: Size) -> Size {
+  column = text.bytes.skip(from, " ")
+  rest = text[column..]
+  if indentation_size(rest) == rest.size { fail Problem.no_name }
+  if indentation_size(rest) > 0 or not starts_visibly(rest) { fail Problem.not_spaces }
+  column
+}
+
+// Reads `NAME [on TABLE [ALIAS]] [(cost=…)] TIMING`, after any spaces.
+fn read_named(text: Str, from: Size, line: Int) -> Named {
+  column = skip_spaces(text, from)
+  check_line_end(text)
+  (title, timing) = cut_timing(trim_blanks(text[column..])) else fail Problem.no_timing
+  words = words_of(without_costs(title))
+  name = words[..words.find("on") else words.size]
+  if name.is_empty() { fail Problem.no_name }
+  if words.size == name.size + 1 { fail Problem.no_table }
+  table: Text? = words.get(name.size + 1).map(word => Text(word))
+
+  loops = timing.loops.parse_digits(10) else fail Problem.bad_loops
+  per_loop = nanos.read(timing.per_loop) else fail Problem.bad_time
+  if per_loop.checked_mul(loops) is none { fail Problem.total_too_long }
+  Named { operator: Operator { line, name: name.join(" "), table, loops, per_loop }, column }
+}
+
+type Timing { per_loop: Str, loops: Str }
+
+// Returns what precedes the timing that a line ends in, and the timing's numbers as written.
+fn cut_timing(content: Str) -> (Str, Timing)? {
+  (before, inside) = try cut_parentheses(content)
+  if inside == "never executed" { return (before, Timing { per_loop: "0", loops: "0" }) }
+
+  ["actual", time, rows, loops] = inside.words().list() else return none
+  if not rows.starts_with("rows=") { return none }
+  (_, per_loop) = (try time.strip_prefix("time=")).cut_text("..")
+  (before, Timing { per_loop: try per_loop, loops: try loops.strip_prefix("loops=") })
+}
+
+fn without_costs(title: Str) -> Str {
+  (before, inside) = cut_parentheses(title.trim_end()) else return title
+  if inside.starts_with("cost=") { before } else { title }
+}
+
+const closers = ascii_set(")'\"")
+
+// Cuts off the parentheses that end a text, unless they hold others or may have begun in a quote.
+fn cut_parentheses(text: Str) -> (Str, Str)? {
+  (before, some(inside)) = (try text.strip_suffix(")")).cut_last('(') else return none
+  if inside.bytes.find_in(closers) is not none { return none }
+  (before, inside)
+}
+
+// Splits a title at the spaces that are outside double quotes.
+fn words_of(title: Str) -> List<Str> {
+  var words = List<Str>(), start = 0, is_quoted = false
+  for at, byte in title.bytes {
+    if byte == '"' { is_quoted = not is_quoted }
+    if byte == ' ' and not is_quoted {
+      words.push(title[start..at])
+      start = at + 1
+    }
+  }
+
+  words.push(title[start..])
+  words.filter(word => not word.is_empty())
+}
