@@ -4,8 +4,6 @@ import ./operator { Loops, Operator }
 import ./problem { Problem, Refusal }
 import ./syntax { Line }
 
-const byte_order_mark = "\u{feff}"
-
 // The main plan has no name. Callers are positions in `nodes`, and the top node has none yet.
 pub data Tree { line: Int, name: Text?, nodes: List<Node> = [], references: List<Reference> = [] }
 
@@ -17,10 +15,9 @@ type Parent = heading | operator(Size) | reference
 // `open` has the latest line at each depth, down to that of the last line.
 type Outline { trees: List<Tree> = [], open: List<Parent> = [] }
 
-pub fn read_trees(file: [u8]) -> List<Tree> {
+pub fn read_trees(lines: [[u8]]) -> List<Tree> {
   var outline = Outline {}
-  unmarked = file.strip_prefix(byte_order_mark) else file
-  for index, bytes in unmarked.split('\n').list() {
+  for index, bytes in lines {
     number = index + 1
     {
       if syntax.read_line(bytes, number) is some(line) { outline.add(line, number) }

@@ -3,10 +3,13 @@ import graph
 import ./charges { Call, Node, spare_idle_callers }
 import ./outline { Tree }
 import ./plan { Plan }
+import ./postgres
 import ./problem { Refusal }
 
+const byte_order_mark = "\u{feff}"
+
 pub fn parse(file: [u8]) -> Plan {
-  trees = outline.read_trees(file)
+  trees = read_trees(file)
   if trees.all(tree => tree.name is not none) { fail Refusal { line: 1, problem: :no_top } }
 
   var nodes = List<Node>(), calls_to = Map<Text, List<Call>>()
@@ -28,6 +31,12 @@ pub fn parse(file: [u8]) -> Plan {
   }
 
   Plan(nodes)
+}
+
+fn read_trees(file: [u8]) -> List<Tree> {
+  lines = (file.strip_prefix(byte_order_mark) else file).split('\n').list()
+  top = postgres.find_top(lines) else return outline.read_trees(lines)
+  postgres.read_trees(lines, top)
 }
 
 fn moved(call: Call, offset: Size) -> Call { Call { ..call, caller: call.caller + offset } }

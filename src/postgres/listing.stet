@@ -1,0 +1,55 @@
+// Reads the indentation of a PostgreSQL plan, which says what each operator is listed under.
+import ../operator { Operator }
+import ../problem { Problem, Refusal }
+import ./lines { Line, Named, check_preamble, read_line, read_top }
+
+const indent = 2
+
+pub data Entry {
+  operator: Operator,
+  name_column: Size,
+  parent: Size? = none,  // This is a position in the listing. Only the top operator has none.
+}
+
+// The operators, in the file's order.
+pub type Listing { pub readonly entries: List<Entry> }
+
+pub fn read_listing(lines: [[u8]], top: Size) -> Listing {
+  for index in 0..top { on_line(index, _ => check_preamble(lines[index])) }
+  var listing = Listing(on_line(top, number => read_top(lines[top], number)))
+  for index in top + 1..lines.size {
+    on_line(index, number => listing.add(read_line(lines[index], number)))
+  }
+
+  listing
+}
+
+// Gives `action` a line's number, and refuses that line if it finds a problem.
+fn on_line<T>(index: Size, action: fn(Int) -> T fails Problem) -> T {
+  number = index + 1
+  action(number) catch problem { fail Refusal { line: number, problem } }
+}
+
+fn Listing.new(top: Named) -> Listing {
+  Listing { entries: [Entry { operator: top.operator, name_column: top.column }] }
+}
+
+fn Listing.add(edit self, line: Line) {
+  match line {
+    :arrow(column, named) => {
+      parent = @parent_at(column)
+      @entries.push(Entry { operator: named.operator, name_column: named.column, parent })
+    }
+    :detail(_) => {}
+  }
+}
+
+// Finds the parent of what starts in this column. It's the latest operator, or one above that.
+fn Listing.parent_at(self, column: Size) -> Size {
+  var at = Size(@entries.size - 1)
+  while @entries[at].name_column + indent != column {
+    at = @entries[at].parent else fail Problem.misplaced
+  }
+
+  at
+}

@@ -1,0 +1,200 @@
+// Whole plans from PostgreSQL, and what the command prints for them.
+import server/scenarios { CommandResult, run_command }
+import ./main
+
+fn expect_result(before: Str, after: Str, expected: CommandResult) {
+  files = [("before.txt", "{before}\n"), ("after.txt", "{after}\n")]
+  scenarios.run(main.main, autostart: false, files: files.map(x => (x.0, x.1.bytes)), () => {
+    expect run_command("before.txt after.txt") == expected
+  })
+}
+
+fn expect_report(before: Str, after: Str, report: Str) {
+  expect_result(before, after, CommandResult { stdout: "{report}\n" })
+}
+
+fn expect_refusal(before: Str, after: Str, message: Str) {
+  expect_result(before, after, CommandResult { exit_code: 1, stderr: "plandiff: {message}\n" })
+}
+
+test "two plans are read as psql prints them" with scenarios {
+  before = """
+                                                                                  QUERY PLAN                                                                              
+    ----------------------------------------------------------------------------------------------------------------------------------------------------------------------
+     Limit  (cost=10372.55..10372.56 rows=5 width=42) (actual time=17.297..17.302 rows=5 loops=1)
+       Buffers: shared hit=12947 read=879
+       ->  Sort  (cost=10372.55..10372.80 rows=100 width=42) (actual time=17.296..17.298 rows=5 loops=1)
+             Sort Key: (sum(p.amount)) DESC
+             Sort Method: top-N heapsort  Memory: 25kB
+             Buffers: shared hit=12947 read=879
+             ->  GroupAggregate  (cost=10358.38..10370.88 rows=100 width=42) (actual time=16.966..17.260 rows=100 loops=1)
+                   Group Key: c.name
+                   Buffers: shared hit=12944 read=879
+                   ->  Sort  (cost=10358.38..10362.13 rows=1500 width=14) (actual time=16.951..17.020 rows=1500 loops=1)
+                         Sort Key: c.name
+                         Sort Method: quicksort  Memory: 131kB
+                         Buffers: shared hit=12944 read=879
+                         ->  Nested Loop  (cost=5.05..10279.25 rows=1500 width=14) (actual time=0.050..16.394 rows=1500 loops=1)
+                               Buffers: shared hit=12941 read=879
+                               ->  Nested Loop  (cost=4.62..8880.78 rows=2999 width=14) (actual time=0.033..5.791 rows=3000 loops=1)
+                                     Buffers: shared hit=3260 read=60
+                                     ->  Index Scan using customers_pkey on customers c  (cost=0.29..80.27 rows=100 width=14) (actual time=0.012..0.271 rows=100 loops=1)
+                                           Index Cond: (id < 2000)
+                                           Filter: (region = 3)
+                                           Rows Removed by Filter: 1899
+                                           Buffers: shared hit=15 read=5
+                                     ->  Bitmap Heap Scan on orders o  (cost=4.34..87.71 rows=30 width=8) (actual time=0.009..0.051 rows=30 loops=100)
+                                           Recheck Cond: (customer_id = c.id)
+                                           Heap Blocks: exact=3000
+                                           Buffers: shared hit=3245 read=55
+                                           ->  Bitmap Index Scan on orders_customer  (cost=0.00..4.33 rows=30 width=0) (actual time=0.005..0.005 rows=30 loops=100)
+                                                 Index Cond: (customer_id = c.id)
+                                                 Buffers: shared hit=245 read=55
+                               ->  Index Scan using payments_order on payments p  (cost=0.42..0.46 rows=1 width=8) (actual time=0.003..0.003 rows=0 loops=3000)
+                                     Index Cond: (order_id = o.id)
+                                     Buffers: shared hit=9681 read=819
+     Planning:
+       Buffers: shared hit=306 read=22
+     Planning Time: 0.918 ms
+     Execution Time: 17.396 ms
+    (36 rows)
+
+    """
+  after = """
+                                                                                        QUERY PLAN                                                                                    
+    ----------------------------------------------------------------------------------------------------------------------------------------------------------------------------------
+     Limit  (cost=17371.63..17371.64 rows=5 width=42) (actual time=141.610..141.616 rows=5 loops=1)
+       Buffers: shared hit=5470
+       ->  Sort  (cost=17371.63..17371.88 rows=100 width=42) (actual time=141.609..141.613 rows=5 loops=1)
+             Sort Key: (sum(p.amount)) DESC
+             Sort Method: top-N heapsort  Memory: 25kB
+             Buffers: shared hit=5470
+             ->  GroupAggregate  (cost=17357.47..17369.97 rows=100 width=42) (actual time=141.149..141.564 rows=100 loops=1)
+                   Group Key: c.name
+                   Buffers: shared hit=5467
+                   ->  Sort  (cost=17357.47..17361.22 rows=1500 width=14) (actual time=141.130..141.228 rows=1500 loops=1)
+                         Sort Key: c.name
+                         Sort Method: quicksort  Memory: 131kB
+                         Buffers: shared hit=5467
+                         ->  Hash Join  (cost=11516.34..17278.34 rows=1500 width=14) (actual time=84.916..140.428 rows=1500 loops=1)
+                               Hash Cond: (p.order_id = o.id)
+                               Buffers: shared hit=5464
+                               ->  Seq Scan on payments p  (cost=0.00..4622.00 rows=300000 width=8) (actual time=0.004..24.421 rows=300000 loops=1)
+                                     Buffers: shared hit=1622
+                               ->  Hash  (cost=11478.85..11478.85 rows=2999 width=14) (actual time=84.885..84.888 rows=3000 loops=1)
+                                     Buckets: 4096  Batches: 1  Memory Usage: 173kB
+                                     Buffers: shared hit=3842
+                                     ->  Hash Join  (cost=81.52..11478.85 rows=2999 width=14) (actual time=0.270..84.214 rows=3000 loops=1)
+                                           Hash Cond: (o.customer_id = c.id)
+                                           Buffers: shared hit=3842
+                                           ->  Seq Scan on orders o  (cost=0.00..9822.00 rows=600000 width=8) (actual time=0.003..40.873 rows=600000 loops=1)
+                                                 Buffers: shared hit=3822
+                                           ->  Hash  (cost=80.27..80.27 rows=100 width=14) (actual time=0.248..0.249 rows=100 loops=1)
+                                                 Buckets: 1024  Batches: 1  Memory Usage: 13kB
+                                                 Buffers: shared hit=20
+                                                 ->  Index Scan using customers_pkey on customers c  (cost=0.29..80.27 rows=100 width=14) (actual time=0.011..0.227 rows=100 loops=1)
+                                                       Index Cond: (id < 2000)
+                                                       Filter: (region = 3)
+                                                       Rows Removed by Filter: 1899
+                                                       Buffers: shared hit=20
+     Planning:
+       Buffers: shared hit=328
+     Planning Time: 0.743 ms
+     Execution Time: 141.702 ms
+    (38 rows)
+
+    """
+  report = """
+    Total: 17.302 -> 141.616 (+124.314). All times are in milliseconds.
+
+     change  own before  own after  loops       lines  match      operator                                                             notes
+    +42.672       0.420     43.092  1           18/24  uncertain  Nested Loop -> Hash Join                                             replaced
+    +36.273       4.600     40.873  100 -> 1    25/27  uncertain  Bitmap Heap Scan on orders -> Seq Scan on orders                     replaced
+    +29.516       1.603     31.119  1           16/16  uncertain  Nested Loop -> Hash Join                                             replaced
+    +15.421       9.000     24.421  3,000 -> 1  32/19  uncertain  Index Scan using payments_order on payments -> Seq Scan on payments  replaced
+     +0.674           -      0.674  1           -/21   new        Hash
+     -0.500       0.500          -  100         29/-   removed    Bitmap Index Scan on orders_customer
+     +0.174       0.626      0.800  1           12/12  matched    Sort
+     +0.096       0.240      0.336  1           9/9    matched    GroupAggregate
+     -0.044       0.271      0.227  1           20/32  matched    Index Scan using customers_pkey on customers
+     +0.022           -      0.022  1           -/29   new        Hash
+     +0.011       0.038      0.049  1           5/5    matched    Sort
+     -0.001       0.004      0.003  1           3/3    matched    Limit
+
+    replaced: it has a different name, but reads the same tables
+    """
+  expect_report(before, after, report)
+}
+
+test "the two files may differ in format" with scenarios {
+  before = """
+    Nested Loop loops=1 time=50
+      Seq Scan on shop."Sign on (old) log" loops=1 time=8
+      Index Scan Backward using orders_pkey on shop.orders loops=200 time=0.2
+    """
+  after = """
+    Nested Loop (actual time=11.000..11.500 rows=0.00 loops=1)
+      ->  Seq Scan on shop."Sign on (old) log" l (actual time=10.900..11.000 rows=0.00 loops=1)
+            Filter: (l.note = '-> x (never executed)'::text)
+            Rows Removed by Filter: 1000
+      ->  Index Scan Backward using orders_pkey on shop.orders o (never executed)
+            Index Cond: (o.id = l.id)
+    Planning Time: 0.311 ms
+    Trigger for constraint notes_fkey: time=89.783 calls=20
+    Execution Time: 101.615 ms
+    """
+  report = """
+    Total: 50.000 -> 11.500 (-38.500). All times are in milliseconds.
+
+     change  own before  own after  loops     lines  match    operator                                              notes
+    -40.000      40.000      0.000  200 -> 0  3/5    matched  Index Scan Backward using orders_pkey on shop.orders
+     +3.000       8.000     11.000  1         2/2    matched  Seq Scan on shop."Sign on (old) log"
+     -1.500       2.000      0.500  1         1/1    matched  Nested Loop
+    """
+  expect_report(before, after, report)
+}
+
+test "an arrow in the wrong column is refused" with scenarios {
+  before = """
+     Hash Join (actual time=41.000..100.000 rows=30 loops=1)
+       Hash Cond: (o.customer_id = c.id)
+       ->  Seq Scan on orders o (actual time=0.003..20.000 rows=600 loops=1)
+       ->  Hash (actual time=40.000..40.000 rows=100 loops=1)
+             ->  Seq Scan on customers c (actual time=0.011..30.000 rows=100 loops=1)
+    """
+  after = """
+     Hash Join (actual time=41.000..100.000 rows=30 loops=1)
+       Hash Cond: (o.customer_id = c.id)
+       ->  Seq Scan on orders o (actual time=0.003..20.000 rows=600 loops=1)
+       ->  Hash (actual time=40.000..40.000 rows=100 loops=1)
+           ->  Seq Scan on customers c (actual time=0.011..30.000 rows=100 loops=1)
+    """
+  expect_refusal(
+    before,
+    after,
+    "after.txt: line 5: bad indentation: an arrow goes two columns right of its parent's name",
+  )
+}
+
+test "a plan from EXPLAIN without ANALYZE is refused" with scenarios {
+  before = """
+                                 QUERY PLAN                              
+    ---------------------------------------------------------------------
+     Aggregate  (cost=378.00..378.01 rows=1 width=8)
+       ->  Seq Scan on customers  (cost=0.00..328.00 rows=20000 width=0)
+    (2 rows)
+
+    """
+  after = """
+     Hash Join (actual time=41.000..100.000 rows=30 loops=1)
+       Hash Cond: (o.customer_id = c.id)
+       ->  Seq Scan on orders o (actual time=0.003..20.000 rows=600 loops=1)
+       ->  Hash (actual time=40.000..40.000 rows=100 loops=1)
+             ->  Seq Scan on customers c (actual time=0.011..30.000 rows=100 loops=1)
+    """
+  expect_refusal(
+    before,
+    after,
+    "before.txt: line 3: the operator has no timing: use EXPLAIN ANALYZE with timing on",
+  )
+}
