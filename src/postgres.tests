@@ -80,3 +80,35 @@ test "a plan in our own format stays in it, even with one of PostgreSQL's marks"
   top = parse("{start}Sort (actual time=5 loops=1\n{reference}").nodes[0].operator
   expect top.name == "Sort (actual" and top.per_loop == 5_000_000
 }
+
+fn each_label() -> Str {
+  each("SubPlan 1", "CTE c", "InitPlan 1", "InitPlan 1 (returns $0)")
+}
+
+test "a label gets no row, and if nothing refers to it, its operator is a child" {
+  lines = ["A*", "  ->  B*", "  {each_label()}", "    ->  C*", "          ->  D*", "  ->  E*"]
+  expect callers(lines) == [(1, []), (2, [1]), (4, [1]), (5, [4]), (6, [1])]
+}
+
+test "a label has exactly one operator" {
+  label = "  {each_label()}"
+  expect refusal(["A*", label, each("", "  ->  B*", "  SubPlan 2", "    Filter: x")])
+    == Refusal { line: 2, problem: :empty_label }
+  expect refusal(["A*", label, "    ->  B*", "    ->  C*"])
+    == Refusal { line: 4, problem: :misplaced }
+}
+
+test "a label or its arrow in any other column is bad indentation" {
+  label = each_label()
+  expect refusal(["A*", "{" ".repeat(each(0, 1, 3, 4))}{label}", "    ->  B*"])
+    == Refusal { line: 2, problem: :misplaced }
+  expect refusal(["A*", "  {label}", each("   ->  B*", "     ->  B*", "    SubPlan 2")])
+    == Refusal { line: 3, problem: :misplaced }
+  expect refusal(["A*", " {each("\t", "\u{a0}", "\u{200b} ")}{label}", "    ->  B*"])
+    == Refusal { line: 2, problem: :not_spaces }
+}
+
+test "a CTE Scan that has lost its arrow isn't taken for a label" {
+  expect refusal(["A*", "  CTE Scan on c*", "    ->  B*"])
+    == Refusal { line: 2, problem: :no_arrow }
+}

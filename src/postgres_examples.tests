@@ -172,7 +172,7 @@ test "an arrow in the wrong column is refused" with scenarios {
   expect_refusal(
     before,
     after,
-    "after.txt: line 5: bad indentation: an arrow goes two columns right of its parent's name",
+    "after.txt: line 5: bad indentation: arrows and labels go two columns right of a parent's name",
   )
 }
 

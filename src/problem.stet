@@ -13,7 +13,8 @@ pub table Problem  | message: Str {
   loose_reference  | "bad indentation: a reference goes one level below the operator that runs it"
   below_reference  | "bad indentation: nothing can go below a reference"
   empty_subplan    | "bad indentation: expected the subplan's top operator, one level below this"
-  misplaced        | "bad indentation: an arrow goes two columns right of its parent's name"
+  misplaced        | "bad indentation: arrows and labels go two columns right of a parent's name"
+  empty_label      | "bad indentation: expected this label's operator, two columns right of it"
   no_arrow         | "bad indentation: the line has a timing but no arrow, and a file holds one plan"
   no_timing        | "the operator has no timing: use EXPLAIN ANALYZE with timing on"
   no_top           | "the plan has no top operator"

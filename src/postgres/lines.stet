@@ -9,7 +9,11 @@ const arrow = "->"
 // An operator, and the column where its name starts. Columns are counted from 0.
 pub data Named { operator: Operator, column: Size }
 
-pub type Line = arrow(column: Size, Named) | detail(Text)
+pub type Kind = subplan | cte | init_plan
+
+pub data Label { line: Int, column: Size, kind: Kind }
+
+pub type Line = arrow(column: Size, Named) | label(Label) | detail(Text)
 
 // Whether a line may come before the plan: psql's heading or its dashes, a comment or a blank line.
 pub fn is_preamble(line: Str) -> Bool {
@@ -34,12 +38,23 @@ pub fn read_line(bytes: [u8], number: Int) -> Line {
     return :arrow(column, read_named(text, column + arrow.size, number))
   }
 
+  label =
+    read_label(content).map(kind => Label { line: number, column: skip_spaces(text, 0), kind })
   check_line_end(text)
 
   // Either of these may be an operator, which would be lost if it were taken for a detail.
   if not content.is_empty() and not starts_visibly(content) { fail Problem.not_spaces }
   if cut_timing(content) is not none { fail Problem.no_arrow }
-  :detail(content)
+  if label is some(found) { :label(found) } else { :detail(content) }
+}
+
+fn read_label(content: Str) -> Kind? {
+  match content.cut(' ') {
+    ("SubPlan", some(_)) => :subplan
+    ("CTE", some(_)) => :cte
+    ("InitPlan", some(_)) => :init_plan
+    else => none
+  }
 }
 
 pub fn trim_blanks(text: Str) -> Str {

@@ -1,7 +1,7 @@
 // Reads the indentation of a PostgreSQL plan, which says what each operator is listed under.
 import ../operator { Operator }
 import ../problem { Problem, Refusal }
-import ./lines { Line, Named, check_preamble, read_line, read_top }
+import ./lines { Label, Line, Named, check_preamble, read_line, read_top }
 
 const indent = 2
 
@@ -9,10 +9,13 @@ pub data Entry {
   operator: Operator,
   name_column: Size,
   parent: Size? = none,  // This is a position in the listing. Only the top operator has none.
+  label: Label? = none,
 }
 
-// The operators, in the file's order.
-pub type Listing { pub readonly entries: List<Entry> }
+pub type Listing {
+  pub readonly entries: List<Entry>,  // These are in the file's order.
+  waiting: (Label, Size)? = none,     // A label whose operator hasn't come yet, and its parent.
+}
 
 pub fn read_listing(lines: [[u8]], top: Size) -> Listing {
   for index in 0..top { on_line(index, _ => check_preamble(lines[index])) }
@@ -21,13 +24,14 @@ pub fn read_listing(lines: [[u8]], top: Size) -> Listing {
     on_line(index, number => listing.add(read_line(lines[index], number)))
   }
 
+  listing.check_no_label_waits()
   listing
 }
 
 // Gives `action` a line's number, and refuses that line if it finds a problem.
-fn on_line<T>(index: Size, action: fn(Int) -> T fails Problem) -> T {
+fn on_line<T>(index: Size, action: fn(Int) -> T fails Problem | Refusal) -> T {
   number = index + 1
-  action(number) catch problem { fail Refusal { line: number, problem } }
+  action(number) catch Problem(problem) { fail Refusal { line: number, problem } }
 }
 
 fn Listing.new(top: Named) -> Listing {
@@ -37,8 +41,20 @@ fn Listing.new(top: Named) -> Listing {
 fn Listing.add(edit self, line: Line) {
   match line {
     :arrow(column, named) => {
-      parent = @parent_at(column)
-      @entries.push(Entry { operator: named.operator, name_column: named.column, parent })
+      entry = Entry { operator: named.operator, name_column: named.column }
+      if @waiting is some((label, parent)) and column == label.column + indent {
+        @entries.push(Entry { ..entry, parent, label })
+        @waiting = none
+      } else {
+        parent = @parent_at(column)
+        @check_no_label_waits()
+        @entries.push(Entry { ..entry, parent })
+      }
+    }
+    :label(label) => {
+      parent = @parent_at(label.column)
+      @check_no_label_waits()
+      @waiting = (label, parent)
     }
     :detail(_) => {}
   }
@@ -52,4 +68,8 @@ fn Listing.parent_at(self, column: Size) -> Size {
   }
 
   at
+}
+
+fn Listing.check_no_label_waits(self) {
+  if @waiting is some((label, _)) { fail Refusal { line: label.line, problem: :empty_label } }
 }
