@@ -1,8 +1,9 @@
 // Reads PostgreSQL's EXPLAIN ANALYZE output, as the trees that our own format would have for it.
 import ./charges { Call, Node }
-import ./outline { Tree }
+import ./outline { Reference, Tree }
 import ./postgres/lines { is_preamble }
 import ./postgres/listing { read_listing }
+import ./postgres/references { find_references }
 import ./syntax
 
 // Returns the position of the plan's top line, or none if the file isn't PostgreSQL's.
@@ -18,11 +19,34 @@ fn is_own_format(line: [u8]) -> Bool {
   true
 }
 
-pub fn read_trees(lines: [[u8]], top: Size) -> List<Tree> {
-  nodes = read_listing(lines, top).entries.map(entry => Node {
-    operator: entry.operator,
-    calls: if entry.parent is some(caller) { [Call { caller }] } else { [] },
-  })
+// Where an operator is, among the trees and among its tree's nodes.
+type Place { tree: Size, node: Size }
 
-  [Tree { line: top + 1, name: none, nodes }]
+// A subplan is named by its position, since several may have the same label.
+pub fn read_trees(lines: [[u8]], top: Size) -> List<Tree> {
+  listing = read_listing(lines, top)
+  references = find_references(listing)
+  referred_to = Set.of(references.map(((_, subplan)) => subplan))
+  var trees: List<Tree> = [Tree { line: top + 1, name: none }], places = List<Place>()
+  for at, entry in listing.entries {
+    var tree: Size = 0, calls = List<Call>()
+    if referred_to.has(at) and entry.label is some(label) {
+      tree = trees.size
+      trees.push(Tree { line: label.line, name: "{at}" })
+    } else if entry.parent is some(parent) {
+      tree = places[parent].tree
+      calls.push(Call { caller: places[parent].node })
+    }
+
+    places.push(Place { tree, node: trees[tree].nodes.size })
+    trees[tree].nodes.push(Node { operator: entry.operator, calls })
+  }
+
+  for (caller, subplan) in references {
+    (line, place) = (listing.entries[caller].operator.line, places[caller])
+    call = Call { caller: place.node }
+    trees[place.tree].references.push(Reference { line, name: "{subplan}", call })
+  }
+
+  trees
 }

@@ -112,3 +112,64 @@ test "a CTE Scan that has lost its arrow isn't taken for a label" {
   expect refusal(["A*", "  CTE Scan on c*", "    ->  B*"])
     == Refusal { line: 2, problem: :no_arrow }
 }
+
+test "a CTE is run by its scans, which may come before it or have it listed under them" {
+  expect callers(["A*", "  ->  CTE Scan on c*", "  CTE c", "    ->  B*", "  ->  CTE Scan on c d*"])
+    == [(1, []), (2, [1]), (4, [2, 5]), (5, [1])]
+  expect callers(["CTE Scan on c*", "  CTE c", "    ->  B*"]) == [(1, []), (3, [1])]
+}
+
+test "a scan quotes a CTE's name, and its label doesn't" {
+  (label, table) = each(("Big r", `"Big r"`), (`"a"`, `"""a"""`), ("x on y ", `"x on y "`))
+  expect callers(["A*", "  CTE {label}", "    ->  B*", "  ->  CTE Scan on {table} z*"])
+    == [(1, []), (3, [4]), (4, [1])]
+}
+
+test "a scan refers to the nearest CTE of its name that doesn't contain it" {
+  lines = [
+    "A*",
+    "  CTE c",
+    "    ->  Outer*",
+    "  ->  B*",
+    "        CTE c",
+    "          ->  CTE Scan on c*",
+    "        ->  CTE Scan on c*",
+    "  ->  CTE Scan on c*",
+  ]
+  expect callers(lines) == [(1, []), (3, [8, 6]), (4, [1]), (6, [7]), (7, [4]), (8, [1])]
+}
+
+test "of the CTEs that one operator lists with one name, each hides those before it" {
+  inner = ["  CTE c", "    ->  CTE Scan on c*"]
+  expect callers(["CTE Scan on c*", "  CTE c", "    ->  A*"] + inner + inner)
+    == [(1, []), (3, [5]), (5, [7]), (7, [1])]
+}
+
+test "a scan is refused if its CTE is missing, in another branch or around it" {
+  expect refusal(["A*", "  ->  CTE Scan on c*"]) == Refusal { line: 2, problem: :unknown_cte }
+  expect refusal(["A*", "  ->  B*", "        CTE c", "          ->  C*", "  ->  CTE Scan on c*"])
+    == Refusal { line: 5, problem: :unknown_cte }
+  expect refusal(["A*", "  CTE c", "    ->  CTE Scan on c*"])
+    == Refusal { line: 3, problem: :unknown_cte }
+}
+
+test "a recursive CTE's work table isn't a reference" {
+  expect callers(["CTE Scan on c*", "  CTE c", "    ->  WorkTable Scan on c c_1*"])
+    == [(1, []), (3, [1])]
+}
+
+test "CTEs that scan each other are refused" {
+  expect refusal(["A*", "  CTE c", "    ->  CTE Scan on d*", "  CTE d", "    ->  CTE Scan on c*"])
+    == Refusal { line: 2, problem: :circular_subplan }
+}
+
+test "a scan that never ran pays nothing for a CTE that another ran" {
+  plan = parse("""
+    Append (actual time=0..10 rows=1 loops=1)
+      CTE c
+        ->  Result (actual time=0..6 rows=1 loops=1)
+      ->  CTE Scan on c (actual time=0..9 rows=1 loops=1)
+      ->  CTE Scan on c (never executed)
+    """)
+  expect plan.own == [1_000_000, 3_000_000, 0, 6_000_000] and plan.estimated.is_empty()
+}

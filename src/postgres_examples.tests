@@ -198,3 +198,42 @@ test "a plan from EXPLAIN without ANALYZE is refused" with scenarios {
     "before.txt: line 3: the operator has no timing: use EXPLAIN ANALYZE with timing on",
   )
 }
+
+test "a CTE's scans pay for it between them" with scenarios {
+  before = """
+    Hash Join (actual time=95.100..110.000 rows=900 loops=1)
+      Hash Cond: (a.id = b.id)
+      CTE Big r
+        ->  HashAggregate (actual time=70.000..80.000 rows=20000 loops=1)
+              Group Key: orders.customer_id
+              ->  Seq Scan on orders (actual time=0.005..30.000 rows=600000 loops=1)
+      ->  CTE Scan on "Big r" a (actual time=0.002..10.000 rows=20000 loops=1)
+      ->  Hash (actual time=95.000..95.000 rows=20000 loops=1)
+            ->  CTE Scan on "Big r" b (actual time=70.004..90.000 rows=20000 loops=1)
+    """
+  after = """
+    Hash Join (actual time=198.100..215.000 rows=900 loops=1)
+      Hash Cond: (a.id = b.id)
+      CTE Big r
+        ->  HashAggregate (actual time=168.000..180.000 rows=20000 loops=1)
+              Group Key: orders.customer_id
+              ->  Seq Scan on orders (actual time=0.005..126.000 rows=600000 loops=1)
+      ->  CTE Scan on "Big r" a (actual time=0.002..10.000 rows=20000 loops=1)
+      ->  Hash (actual time=198.000..198.000 rows=20000 loops=1)
+            ->  CTE Scan on "Big r" b (actual time=168.004..190.000 rows=20000 loops=1)
+    """
+  report = """
+    Total: 110.000 -> 215.000 (+105.000). All times are in milliseconds.
+
+     change  own before  own after  loops  lines  match    operator             notes
+    +96.000      30.000    126.000  1      6/6    matched  Seq Scan on orders
+     +4.000      50.000     54.000  1      4/4    matched  HashAggregate
+     +3.000       5.000      8.000  1      8/8    matched  Hash
+     +2.000       5.000      7.000  1      1/1    matched  Hash Join
+     +1.000      18.000     19.000  1      9/9    matched  CTE Scan on "Big r"  estimated
+     -1.000       2.000      1.000  1      7/7    matched  CTE Scan on "Big r"  estimated
+
+    estimated: a plan doesn't say how much of a shared subplan it ran
+    """
+  expect_report(before, after, report)
+}

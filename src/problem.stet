@@ -30,6 +30,7 @@ pub table Problem  | message: Str {
   bad_subplan_line | "expected @NAME: to begin a subplan, or @NAME [loops=COUNT] to refer to one"
   repeated_subplan | "there's already a subplan with this name"
   unknown_subplan  | "there's no subplan with this name"
+  unknown_cte      | "no CTE with this name is listed under this scan or an operator above it"
   unused_subplan   | "nothing refers to this subplan"
   circular_subplan | "this subplan refers to itself, directly or through others"
   loops_mismatch   | "the loops of this subplan's references don't add up to its top operator's"

@@ -9,7 +9,7 @@ const arrow = "->"
 // An operator, and the column where its name starts. Columns are counted from 0.
 pub data Named { operator: Operator, column: Size }
 
-pub type Kind = subplan | cte | init_plan
+pub type Kind = subplan | cte(name: Text) | init_plan
 
 pub data Label { line: Int, column: Size, kind: Kind }
 
@@ -51,7 +51,7 @@ pub fn read_line(bytes: [u8], number: Int) -> Line {
 fn read_label(content: Str) -> Kind? {
   match content.cut(' ') {
     ("SubPlan", some(_)) => :subplan
-    ("CTE", some(_)) => :cte
+    ("CTE", some(name)) => :cte(trim_blanks(name))
     ("InitPlan", some(_)) => :init_plan
     else => none
   }

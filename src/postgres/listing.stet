@@ -73,3 +73,25 @@ fn Listing.parent_at(self, column: Size) -> Size {
 fn Listing.check_no_label_waits(self) {
   if @waiting is some((label, _)) { fail Refusal { line: label.line, problem: :empty_label } }
 }
+
+// Returns this position, and then that of each operator above it. Each level is indented further,
+// so this takes no longer than reading the operator's line did.
+pub fn Listing.path_to_top(self, from: Size) -> List<Size> {
+  var path: List<Size> = [from], at = from
+  while @entries[at].parent is some(parent) {
+    path.push(parent)
+    at = parent
+  }
+
+  path
+}
+
+// For each operator, the position after the last that's listed below it.
+pub fn Listing.branch_ends(self) -> List<Size> {
+  var ends = List.filled_by(@entries.size, at => Size(at + 1))
+  for at, entry in reverse @entries {
+    if entry.parent is some(parent) { ends[parent] = max(ends[parent], ends[at]) }
+  }
+
+  ends
+}
