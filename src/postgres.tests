@@ -173,3 +173,56 @@ test "a scan that never ran pays nothing for a CTE that another ran" {
     """)
   expect plan.own == [1_000_000, 3_000_000, 0, 6_000_000] and plan.estimated.is_empty()
 }
+
+test "an InitPlan is run by each operator outside it that names it or a result, once" {
+  lines = [
+    "A*",
+    "  InitPlan 1 (returns $0,$1)",
+    "    ->  B*",
+    "          Filter: (a = $0)",
+    "  ->  C*",
+    "        Filter: ((a = $0) AND (b = $1))",
+    "        Output: $0",
+    "  ->  D*",
+    "        Filter: (a = {each("$1", "(InitPlan 1).col2")})",
+    "  ->  E*",
+    `        Filter: ($10 + (InitPlan 10).col1 = '$0' + "InitPlan 1")`,
+  ]
+  expect callers(lines) == [(1, []), (3, [5, 8]), (5, [1]), (8, [1]), (10, [1])]
+}
+
+test "a Gather refers to an InitPlan for its input, unless the InitPlan is in there too" {
+  lines = [
+    "A*",
+    "  InitPlan 1 (returns $1)",
+    "    ->  B*",
+    "  ->  {each("Gather", "Gather Merge")}*",
+    "        {each("", "Params Evaluated: $1, $2")}",
+    "        InitPlan 2 (returns $2)",
+    "          ->  C*",
+    "        ->  D*",
+    "              InitPlan 3 (returns $3)",
+    "                ->  E*",
+    "              ->  F*",
+    "                    Filter: (a IN ($1, $2, $3))",
+  ]
+  expect callers(lines) == [(1, []), (3, [4]), (4, [1]), (7, [4]), (8, [4]), (10, [11]), (11, [8])]
+}
+
+test "what's below a Gather's label isn't in its input" {
+  lines = [
+    "Gather*", "  InitPlan 1", "    ->  A*", "  SubPlan 2", "    ->  B*", "Output: InitPlan 1",
+  ]
+  expect callers(lines) == [(1, []), (3, [5]), (5, [1])]
+}
+
+test "a reference passes through one Gather to the next" {
+  lines = ["Gather*", "  InitPlan 1", "    ->  A*", "  ->  Gather*", "        ->  B*"]
+  expect callers(lines + ["Output: InitPlan 1"]) == [(1, []), (3, [1]), (4, [1]), (5, [4])]
+}
+
+test "InitPlans that name each other are refused" {
+  first = ["  InitPlan 1 (returns $0)", "    ->  B*", "          Filter: (a = $1)"]
+  second = ["  InitPlan 2 (returns $1)", "    ->  C*", "          Filter: (a = $0)"]
+  expect refusal(["A*"] + first + second) == Refusal { line: 2, problem: :circular_subplan }
+}

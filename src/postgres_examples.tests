@@ -237,3 +237,46 @@ test "a CTE's scans pay for it between them" with scenarios {
     """
   expect_report(before, after, report)
 }
+
+test "an InitPlan is paid for by the operator that names it" with scenarios {
+  before = """
+    Sort (actual time=199.000..200.000 rows=300 loops=1)
+      Sort Key: o.day
+      InitPlan 1 (returns $1)
+        ->  Aggregate (actual time=90.000..90.000 rows=1 loops=1)
+              ->  Seq Scan on payments (actual time=0.002..40.000 rows=300000 loops=1)
+      InitPlan 2 (returns $10)
+        ->  Function Scan on today t (actual time=2.000..2.000 rows=1 loops=1)
+      ->  Seq Scan on orders o (actual time=90.100..190.000 rows=300 loops=1)
+            Filter: ((total > $1) AND (note <> '$10'::text) AND (SubPlan 3))
+            SubPlan 3
+              ->  Index Only Scan using customers_pkey on customers c (actual time=0.010..0.020 rows=1 loops=1000)
+                    Index Cond: (id = o.customer_id)
+    """
+  after = """
+    Sort (actual time=314.000..315.000 rows=300 loops=1)
+      Sort Key: o.day
+      InitPlan 1
+        ->  Aggregate (actual time=192.000..192.000 rows=1 loops=1)
+              ->  Seq Scan on payments (actual time=0.002..140.000 rows=300000 loops=1)
+      InitPlan 10
+        ->  Function Scan on today t (actual time=2.500..2.500 rows=1 loops=1)
+      ->  Seq Scan on orders o (actual time=192.100..305.000 rows=300 loops=1)
+            Filter: ((total > (InitPlan 1).col1) AND (note <> '$10'::text) AND (SubPlan 3))
+            SubPlan 3
+              ->  Index Only Scan using customers_pkey on customers c (actual time=0.010..0.030 rows=1 loops=1000)
+                    Index Cond: (id = o.customer_id)
+    """
+  report = """
+    Total: 200.000 -> 315.000 (+115.000). All times are in milliseconds.
+
+      change  own before  own after  loops  lines  match    operator                                           notes
+    +100.000      40.000    140.000  1      5/5    matched  Seq Scan on payments
+     +10.000      20.000     30.000  1,000  11/11  matched  Index Only Scan using customers_pkey on customers
+      +3.000      80.000     83.000  1      8/8    matched  Seq Scan on orders
+      +2.000      50.000     52.000  1      4/4    matched  Aggregate
+      +0.500       2.000      2.500  1      7/7    matched  Function Scan on today
+      -0.500       8.000      7.500  1      1/1    matched  Sort
+    """
+  expect_report(before, after, report)
+}

@@ -3,13 +3,17 @@ import ../nanos
 import ../operator { Operator }
 import ../problem { Problem }
 import ../syntax { check_line_end, indentation_size, is_blank, starts_visibly }
+import ./mentions { mentions }
 
 const arrow = "->"
 
 // An operator, and the column where its name starts. Columns are counted from 0.
 pub data Named { operator: Operator, column: Size }
 
-pub type Kind = subplan | cte(name: Text) | init_plan
+pub type Kind =
+  | subplan
+  | cte(name: Text)
+  | init_plan(names: List<Text>)  // Details may call it by its own name, or by a result's.
 
 pub data Label { line: Int, column: Size, kind: Kind }
 
@@ -52,7 +56,7 @@ fn read_label(content: Str) -> Kind? {
   match content.cut(' ') {
     ("SubPlan", some(_)) => :subplan
     ("CTE", some(name)) => :cte(trim_blanks(name))
-    ("InitPlan", some(_)) => :init_plan
+    ("InitPlan", some(_)) => :init_plan(mentions(content).map(name => Text(name)))
     else => none
   }
 }

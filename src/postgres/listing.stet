@@ -10,6 +10,7 @@ pub data Entry {
   name_column: Size,
   parent: Size? = none,  // This is a position in the listing. Only the top operator has none.
   label: Label? = none,
+  details: Text = "",
 }
 
 pub type Listing {
@@ -56,7 +57,7 @@ fn Listing.add(edit self, line: Line) {
       @check_no_label_waits()
       @waiting = (label, parent)
     }
-    :detail(_) => {}
+    :detail(text) => @entries[@entries.size - 1].details.add("{text}\n")
   }
 }
 
@@ -94,4 +95,14 @@ pub fn Listing.branch_ends(self) -> List<Size> {
   }
 
   ends
+}
+
+// For each Gather that has this operator in its input, returns its position and its input's. The
+// nearest comes first.
+pub fn Listing.gathers_above(self, from: Size) -> List<(Size, Size)> {
+  @path_to_top(from).filter_map(input => {
+    parent = try @entries[input].parent
+    is_gather = @entries[parent].operator.name is "Gather" | "Gather Merge"
+    if is_gather and @entries[input].label is none { some((parent, input)) } else { none }
+  })
 }
