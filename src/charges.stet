@@ -2,7 +2,7 @@
 // for all of it. The top of a subplan may have several, which pay for it once between them.
 import ./estimates { Debt }
 import ./nanos { Nanos }
-import ./operator { Loops, Operator }
+import ./operator { Loops, Operator, total_of }
 
 // A place that runs an operator. `caller` is a position in the plan. `loops` is how many of the
 // operator's loops ran from here, if the plan says.
@@ -26,7 +26,7 @@ pub spec fn is_shared_by(node: Node, caller: Int) -> Bool {
 // The node's total if it's a child of `parent` alone, and otherwise 0.
 pub spec fn total_as_child(node: Node, parent: Int) -> Int {
   is_child = node.calls.size == 1 and node.calls[0].caller == parent
-  if is_child { node.operator.per_loop * node.operator.loops } else { 0 }
+  if is_child { total_of(node.operator) } else { 0 }
 }
 
 spec fn loops_given_by(node: Node, caller: Int) -> Int {
@@ -35,7 +35,7 @@ spec fn loops_given_by(node: Node, caller: Int) -> Int {
 
 // The time of the node's loops that no call says it ran.
 spec fn unclaimed_time(node: Node) -> Int {
-  (node.operator.loops - node.calls.sum(call => call.loops else 0)) * node.operator.per_loop
+  total_of(node.operator) - node.calls.sum(call => call.loops else 0) * node.operator.per_loop
 }
 
 spec fn is_silent(node: Node, caller: Int) -> Bool {
@@ -84,9 +84,12 @@ pub fn spare_idle_callers(calls: [Call], nodes: [Node]) -> List<Call> {
   })
 }
 
-// Returns whether each of the operator's loops can be put down to exactly one call.
+// Returns whether each of the operator's loops can be put down to exactly one call. A scaled
+// total isn't a multiple of the time per loop, so all of it has to be left to the silent calls.
 pub fn Node.loops_add_up(self) -> Bool {
-  if @calls.any(call => call.loops is none) { @loops_left() >= 0 } else { @loops_left() == 0 }
+  has_silent_call = @calls.any(call => call.loops is none)
+  if @operator.scaled is not none { return has_silent_call and @loops_left() == @operator.loops }
+  if has_silent_call { @loops_left() >= 0 } else { @loops_left() == 0 }
 }
 
 fn Node.loops_left(self) -> i128 {
@@ -116,7 +119,11 @@ fn Node.silent_callers(self) -> List<Size> {
   Set.of(@calls.filter(call => call.loops is none).map(call => call.caller)).keys()
 }
 
-fn Node.time_left(self) -> Nanos { @loops_left() * @operator.per_loop }
+fn Node.time_left(self) -> Nanos {
+  claim result == unclaimed_time(self)
+
+  @operator.total() - (@operator.loops - @loops_left()) * @operator.per_loop
+}
 
 pub fn Node.estimated_time(self) -> Nanos {
   if @estimated_callers().is_empty() { 0 } else { @time_left() }

@@ -3,6 +3,9 @@
 // A time that was worked out. It may be negative, and a sum of them may not fit in an Int.
 pub type Nanos = i128
 
+// An operator's time over all of its loops.
+pub type Total = i128 where it >= 0
+
 // A time that was measured.
 pub type Elapsed = Int where it >= 0
 

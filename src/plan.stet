@@ -2,6 +2,7 @@
 import ./charges { Charge, Node, charged_to, is_shared_by, known_time, open_time, total_as_child }
 import ./estimates { Debt, estimate }
 import ./nanos { Nanos }
+import ./operator { total_of }
 
 pub type Plan {
   pub readonly nodes: List<Node>,
@@ -93,7 +94,7 @@ spec fn shares_nothing(nodes: [Node], caller: Int) -> Bool {
 
 // The total of the operator at this position, less what the plan says that it spent in others.
 spec fn room_of(nodes: [Node], at: Int) -> Int {
-  total = if nodes.get(at) is some(node) { node.operator.per_loop * node.operator.loops } else { 0 }
+  total = if nodes.get(at) is some(node) { total_of(node.operator) } else { 0 }
   total - nodes.sum(node => known_time(node, at))
 }
 

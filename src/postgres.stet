@@ -4,6 +4,7 @@ import ./outline { Reference, Tree }
 import ./postgres/lines { is_preamble }
 import ./postgres/listing { read_listing }
 import ./postgres/references { find_references }
+import ./postgres/workers { scaled_operator }
 import ./syntax
 
 // Returns the position of the plan's top line, or none if the file isn't PostgreSQL's.
@@ -39,7 +40,7 @@ pub fn read_trees(lines: [[u8]], top: Size) -> List<Tree> {
     }
 
     places.push(Place { tree, node: trees[tree].nodes.size })
-    trees[tree].nodes.push(Node { operator: entry.operator, calls })
+    trees[tree].nodes.push(Node { operator: scaled_operator(listing, at), calls })
   }
 
   for (caller, subplan) in references {

@@ -1,5 +1,6 @@
 import ./parse { parse }
 import ./problem { Refusal }
+import ./report
 
 // Gives each line that ends in `*` a timing.
 fn timed(lines: [Str]) -> Text {
@@ -225,4 +226,73 @@ test "InitPlans that name each other are refused" {
   first = ["  InitPlan 1 (returns $0)", "    ->  B*", "          Filter: (a = $1)"]
   second = ["  InitPlan 2 (returns $1)", "    ->  C*", "          Filter: (a = $0)"]
   expect refusal(["A*"] + first + second) == Refusal { line: 2, problem: :circular_subplan }
+}
+
+// In microseconds, and in the file's order. It's none for an operator that isn't scaled.
+fn scaled_totals(text: Str) -> List<i128?> {
+  operators = parse(text).nodes.map(node => node.operator).sorted_by(operator => operator.line)
+  operators.map(operator => operator.scaled.map(total => i128(total) / 1_000))
+}
+
+test "all that's listed below a Gather's input is scaled, and nothing else" {
+  plan = """
+    {each("Gather", "Gather Merge")} (actual time=0..50 rows=1 loops=2)
+      SubPlan 1
+        ->  A (actual time=0..1 rows=1 loops=9)
+      InitPlan 2
+        ->  B (actual time=0..1 rows=1 loops=9)
+      ->  C (actual time=0..10 rows=1 loops=6)
+            Filter: (InitPlan 3).col1
+            InitPlan 3
+              ->  D (actual time=0..0.001 rows=1 loops=5)
+            ->  E (never executed)
+            SubPlan 4
+              ->  F (actual time=0..0.001 rows=1 loops=1000)
+    """
+  expect scaled_totals(plan) == [none, none, none, 20_000, 2, 0, 333]
+  expect parse(plan).own.sum() == 100_000_000
+}
+
+test "an input is scaled only if it has more loops than its parent, and that's a Gather" {
+  (name, loops) = each(("Gather", 3), ("Gather", 4), ("Nested Loop", 1), ("Gathering", 1))
+  plan = """
+    {name} (actual time=0..50 rows=1 loops={loops})
+      ->  A (actual time=0..10 rows=1 loops=3)
+            ->  B (actual time=0..1 rows=1 loops=9)
+    """
+  expect scaled_totals(plan) == [none, none, none]
+}
+
+test "below two Gathers, a total is scaled by both" {
+  plan = """
+    Gather (actual time=0..50 rows=1 loops=1)
+      ->  Gather (actual time=0..40 rows=1 loops=2)
+            ->  A (actual time=0..30 rows=1 loops=6)
+    """
+  expect scaled_totals(plan) == [none, 40_000, 30_000]
+}
+
+test "the longest total can be scaled, though it's rounded up" {
+  plan = """
+    Gather (actual time=0..0 rows=1 loops=9223372036854775806)
+      ->  A (actual time=0..0.000001 rows=1 loops=9223372036854775807)
+    """
+  expect scaled_totals(plan) == [none, 9_223_372_036_854_776]
+}
+
+test "our own format is never scaled" {
+  expect scaled_totals("Gather loops=1 time=10\n  Scan loops=3 time=9") == [none, none]
+}
+
+test "a scaled CTE is shared like any other, and parallel is the last note" {
+  plan = parse("""
+    Gather (actual time=0..9 rows=1 loops=1)
+      ->  Append (actual time=0..8 rows=1 loops=2)
+            CTE c
+              ->  Result (actual time=0..12 rows=1 loops=1)
+            ->  CTE Scan on c (actual time=0..2 rows=1 loops=2)
+            ->  CTE Scan on c (actual time=0..1 rows=1 loops=2)
+    """)
+  expect plan.own == [1_000_000, 5_000_000, -2_000_000, -1_000_000, 6_000_000]
+  expect report.compare(plan, plan).count("  alike, estimated, negative, parallel\n") == 2
 }

@@ -280,3 +280,100 @@ test "an InitPlan is paid for by the operator that names it" with scenarios {
     """
   expect_report(before, after, report)
 }
+
+test "workers' times are scaled to their Gather's" with scenarios {
+  before = """
+                                                   QUERY PLAN                                               
+    --------------------------------------------------------------------------------------------------------
+     Finalize Aggregate (actual time=76.512..79.730 rows=1 loops=1)
+       InitPlan 1 (returns $1)
+         ->  Finalize Aggregate (actual time=21.217..21.364 rows=1 loops=1)
+               ->  Gather (actual time=21.092..21.350 rows=3 loops=1)
+                     Workers Planned: 2
+                     Workers Launched: 2
+                     ->  Partial Aggregate (actual time=18.057..18.059 rows=1 loops=3)
+                           ->  Parallel Seq Scan on payments (actual time=0.014..7.223 rows=100000 loops=3)
+       ->  Gather (actual time=76.279..79.569 rows=3 loops=1)
+             Workers Planned: 2
+             Params Evaluated: $1
+             Workers Launched: 2
+             ->  Partial Aggregate (actual time=50.760..50.761 rows=1 loops=3)
+                   ->  Parallel Seq Scan on orders (actual time=0.010..39.222 rows=191171 loops=3)
+                         Filter: (total > $1)
+                         Rows Removed by Filter: 8829
+     Planning Time: 0.407 ms
+     Execution Time: 79.852 ms
+    (18 rows)
+
+    """
+  after = """
+                                                  QUERY PLAN                                               
+    -------------------------------------------------------------------------------------------------------
+     Finalize Aggregate (actual time=57.477..61.017 rows=1 loops=1)
+       InitPlan 1 (returns $1)
+         ->  Finalize Aggregate (actual time=17.883..18.038 rows=1 loops=1)
+               ->  Gather (actual time=17.714..18.019 rows=5 loops=1)
+                     Workers Planned: 4
+                     Workers Launched: 4
+                     ->  Partial Aggregate (actual time=13.427..13.428 rows=1 loops=5)
+                           ->  Parallel Seq Scan on payments (actual time=0.010..5.381 rows=60000 loops=5)
+       ->  Gather (actual time=57.293..60.849 rows=4 loops=1)
+             Workers Planned: 4
+             Params Evaluated: $1
+             Workers Launched: 3
+             ->  Partial Aggregate (actual time=34.699..34.700 rows=1 loops=4)
+                   ->  Parallel Seq Scan on orders (actual time=0.011..27.264 rows=143378 loops=4)
+                         Filter: (total > $1)
+                         Rows Removed by Filter: 6622
+     Planning Time: 0.388 ms
+     Execution Time: 61.142 ms
+    (18 rows)
+
+    """
+  report = """
+    Total: 79.730 -> 61.017 (-18.713). All times are in milliseconds.
+
+     change  own before  own after  loops   lines  match    operator                       notes
+    -11.958      39.222     27.264  3 -> 4  16/16  matched  Parallel Seq Scan on orders    parallel
+     -4.103      11.539      7.436  3 -> 4  15/15  matched  Partial Aggregate              parallel
+     -2.789      10.836      8.047  3 -> 5  9/9    matched  Partial Aggregate              parallel
+     -1.842       7.223      5.381  3 -> 5  10/10  matched  Parallel Seq Scan on payments  parallel
+     +1.300       3.291      4.591  1       6/6    matched  Gather
+     +0.667       7.444      8.111  1       11/11  matched  Gather
+     +0.007       0.161      0.168  1       3/3    matched  Finalize Aggregate
+     +0.005       0.014      0.019  1       5/5    matched  Finalize Aggregate
+
+    parallel: several processes ran it at once, so its time is their average
+    """
+  expect_report(before, after, report)
+}
+
+test "a row is marked if it's scaled in either plan" with scenarios {
+  before = """
+    Append (actual time=0.010..60.000 rows=400000 loops=1)
+      ->  Seq Scan on events_a events_1 (actual time=0.006..38.000 rows=300000 loops=1)
+      ->  Seq Scan on events_b events_2 (actual time=0.009..10.000 rows=100000 loops=1)
+    """
+  after = """
+    Gather (actual time=0.300..35.000 rows=400000 loops=1)
+      Workers Planned: 2
+      Workers Launched: 1
+      ->  Parallel Append (actual time=0.011..31.000 rows=200000 loops=2)
+            Worker 0:  actual time=0.012..30.900 rows=190000 loops=1
+            ->  Parallel Seq Scan on events_a events_1 (actual time=0.006..20.000 rows=150000 loops=2)
+            ->  Parallel Seq Scan on events_b events_2 (actual time=0.009..10.001 rows=100000 loops=1)
+    """
+  report = """
+    Total: 60.000 -> 35.000 (-25.000). All times are in milliseconds.
+
+     change  own before  own after  loops   lines  match      operator                                               notes
+    -18.000      38.000     20.000  1 -> 2  2/6    uncertain  Seq Scan on events_a -> Parallel Seq Scan on events_a  replaced, parallel
+     -6.001      12.000      5.999  1 -> 2  1/4    uncertain  Append -> Parallel Append                              replaced, parallel
+     -4.999      10.000      5.001  1       3/7    uncertain  Seq Scan on events_b -> Parallel Seq Scan on events_b  replaced, parallel
+     +4.000           -      4.000  1       -/1    new        Gather
+
+    replaced: it has a different name, but reads the same tables
+    parallel: several processes ran it at once, so its time is their average
+    """
+  expect_report(before, after, report)
+}

@@ -16,6 +16,7 @@ table Note  | meaning: Str {
   replaced  | "it has a different name, but reads the same tables"
   estimated | "a plan doesn't say how much of a shared subplan it ran"
   negative  | "its children total more than it does, as after rounding or parallel work"
+  parallel  | "several processes ran it at once, so its time is their average"
 }
 
 table note_for(doubt: Doubt) -> Note {
@@ -83,7 +84,7 @@ fn table_of(
 }
 
 // What one plan says of a row's operator.
-type Entry { title: Text, line: Int, loops: Int, own: Nanos, is_estimated: Bool }
+type Entry { title: Text, line: Int, loops: Int, own: Nanos, is_estimated: Bool, is_scaled: Bool }
 
 fn entry(plan: Plan, position: Size?) -> Entry? {
   at = try position
@@ -94,6 +95,7 @@ fn entry(plan: Plan, position: Size?) -> Entry? {
     loops: operator.loops,
     own: plan.own[at],
     is_estimated: plan.estimated.has(at),
+    is_scaled: operator.scaled is not none,
   }
 }
 
@@ -103,6 +105,7 @@ fn notes_on(row: Row, before: Entry?, after: Entry?) -> List<Note> {
   if row.doubt is some(doubt) { notes.push(note_for(doubt)) }
   if entries.any(found => found.is_estimated) { notes.push(:estimated) }
   if entries.any(found => found.own < 0) { notes.push(:negative) }
+  if entries.any(found => found.is_scaled) { notes.push(:parallel) }
   notes
 }
 

@@ -84,10 +84,12 @@ spec fn shows_marks(line: [Text], row: Row, before: Plan, after: Plan) -> Bool {
   is_estimated = (row.before is some(was) and before.estimated.has(was))
     or (row.after is some(now) and after.estimated.has(now))
   is_negative = own_time(before, row.before) < 0 or own_time(after, row.after) < 0
+  is_scaled = (operator_at(before, row.before) is some(earlier) and earlier.scaled is not none)
+    or (operator_at(after, row.after) is some(later) and later.scaled is not none)
   notes = with_note(doubt_text(row.doubt), is_estimated, "estimated")
   line.size == 8
     and line[5] == match_text(row)
-    and line[7] == with_note(notes, is_negative, "negative")
+    and line[7] == with_note(with_note(notes, is_negative, "negative"), is_scaled, "parallel")
 }
 
 spec fn match_text(row: Row) -> [u8] {
