@@ -109,6 +109,11 @@ test "a label or its arrow in any other column is bad indentation" {
     == Refusal { line: 2, problem: :not_spaces }
 }
 
+test "a label ends the branch before it, so an arrow that lines up with that one is to blame" {
+  expect refusal(["A*", "  ->  B*", "  SubPlan 1", "        ->  C*"])
+    == Refusal { line: 4, problem: :misplaced }
+}
+
 test "a CTE Scan that has lost its arrow isn't taken for a label" {
   expect refusal(["A*", "  CTE Scan on c*", "    ->  B*"])
     == Refusal { line: 2, problem: :no_arrow }

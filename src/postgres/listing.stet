@@ -61,9 +61,10 @@ fn Listing.add(edit self, line: Line) {
   }
 }
 
-// Finds the parent of what starts in this column. It's the latest operator, or one above that.
+// Finds the parent of what starts in this column. It's the latest operator, or one above that. A
+// label ends the branch before it, so after one the search begins at its parent.
 fn Listing.parent_at(self, column: Size) -> Size {
-  var at = Size(@entries.size - 1)
+  var at = @waiting?.1 else Size(@entries.size - 1)
   while @entries[at].name_column + indent != column {
     at = @entries[at].parent else fail Problem.misplaced
   }
