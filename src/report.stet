@@ -100,6 +100,13 @@ fn entry(plan: Plan, position: Size?) -> Entry? {
 }
 
 fn notes_on(row: Row, before: Entry?, after: Entry?) -> List<Note> {
+  claim names_of(result) == notes_text(
+    row.doubt,
+    before?.is_estimated == true or after?.is_estimated == true,
+    (before?.own else 0) < 0 or (after?.own else 0) < 0,
+    before?.is_scaled == true or after?.is_scaled == true,
+  )
+
   entries = [before, after].filter_map(found => found)
   var notes = List<Note>()
   if row.doubt is some(doubt) { notes.push(note_for(doubt)) }
@@ -124,9 +131,11 @@ fn cells(
     "{before.map(found => "{found.line}") else "-"}/{after.map(found => "{found.line}") else "-"}",
     verdict(row.before is not none, row.after is not none, row.doubt is not none),
     from_to(before?.title, after?.title),
-    notes.map(note => note.name).join(", "),
+    names_of(notes),
   ]
 }
+
+fn names_of(notes: [Note]) -> Text { notes.map(note => note.name).join(", ") }
 
 table verdict(in_before: Bool, in_after: Bool, in_doubt: Bool) -> Text {
   true  | true  | false => "matched"

@@ -86,10 +86,14 @@ spec fn shows_marks(line: [Text], row: Row, before: Plan, after: Plan) -> Bool {
   is_negative = own_time(before, row.before) < 0 or own_time(after, row.after) < 0
   is_scaled = (operator_at(before, row.before) is some(earlier) and earlier.scaled is not none)
     or (operator_at(after, row.after) is some(later) and later.scaled is not none)
-  notes = with_note(doubt_text(row.doubt), is_estimated, "estimated")
   line.size == 8
     and line[5] == match_text(row)
-    and line[7] == with_note(with_note(notes, is_negative, "negative"), is_scaled, "parallel")
+    and line[7] == notes_text(row.doubt, is_estimated, is_negative, is_scaled)
+}
+
+spec fn notes_text(doubt: Doubt?, is_estimated: Bool, is_negative: Bool, is_scaled: Bool) -> [u8] {
+  notes = with_note(doubt_text(doubt), is_estimated, "estimated")
+  with_note(with_note(notes, is_negative, "negative"), is_scaled, "parallel")
 }
 
 spec fn match_text(row: Row) -> [u8] {

@@ -17,6 +17,22 @@ pub type Listing {
   pub readonly entries: List<Entry>,  // These are in the file's order.
   waiting: (Label, Size)? = none,     // A label whose operator hasn't come yet, and its parent.
 }
+  claim @entries.size > 0 and @entries[0].parent is none
+
+  // Each other operator is in its parent's branch, which nothing between the two has ended.
+  claim every at in 1..@entries.size {
+    @entries[at].parent is some(parent) and is_open(@entries, parent, at + 1) and parent < at
+  }
+
+  claim if @waiting is some((label, parent)) {
+    is_open(@entries, parent, @entries.size) and @entries[parent].name_column + 2 == label.column
+  }
+
+// Whether all the names after this operator's, up to `end`, are further right than it is.
+spec fn is_open(entries: [Entry], top: Int, end: Int) -> Bool {
+  0 <= top < end <= entries.size
+    and every at in top + 1..end { entries[at].name_column > entries[top].name_column }
+}
 
 pub fn read_listing(lines: [[u8]], top: Size) -> Listing {
   for index in 0..top { on_line(index, _ => check_preamble(lines[index])) }
@@ -40,6 +56,38 @@ fn Listing.new(top: Named) -> Listing {
 }
 
 fn Listing.add(edit self, line: Line) {
+  require if line is :arrow(column, named) { column < named.column }
+
+  // Each arrow adds one operator, and no line changes an earlier one or its parent.
+  claim if succeeds {
+    @entries.size == (old @entries).size + Int(line is :arrow(_, _))
+  }
+
+  claim if succeeds {
+    every at, entry in old @entries {
+      @entries[at].operator == entry.operator and @entries[at].parent == entry.parent
+    }
+  }
+
+  // The arrow is two columns right of its parent's name, or of a label that is.
+  claim if succeeds and line is :arrow(column, named) {
+    @entries.last() is some(entry)
+      and entry.operator == named.operator
+      and entry.name_column == named.column
+      and entry.label == (old @waiting)?.0
+      and entry.parent is some(parent)
+      and column == @entries[parent].name_column + if entry.label is none { 2 } else { 4 }
+  }
+
+  // A label is accepted only if the last one has its operator, and it takes just the next arrow.
+  claim if succeeds {
+    match line {
+      :label(label) => old @waiting is none and @waiting?.0 == label
+      :arrow(_, _) => @waiting is none
+      :detail(_) => @waiting == old @waiting
+    }
+  }
+
   match line {
     :arrow(column, named) => {
       entry = Entry { operator: named.operator, name_column: named.column }
@@ -64,8 +112,14 @@ fn Listing.add(edit self, line: Line) {
 // Finds the parent of what starts in this column. It's the latest operator, or one above that. A
 // label ends the branch before it, so after one the search begins at its parent.
 fn Listing.parent_at(self, column: Size) -> Size {
+  claim if succeeds {
+    is_open(@entries, result, @entries.size) and @entries[result].name_column + 2 == column
+  }
+
   var at = @waiting?.1 else Size(@entries.size - 1)
   while @entries[at].name_column + indent != column {
+    invariant is_open(@entries, at, @entries.size)
+
     at = @entries[at].parent else fail Problem.misplaced
   }
 

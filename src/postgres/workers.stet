@@ -5,6 +5,9 @@ import ./listing { Listing }
 
 // Returns the operator at this position, with its total scaled by each Gather that it ran for.
 pub fn scaled_operator(listing: Listing, at: Size) -> Operator {
+  // Its loops, and all else that its line says, stay as the file has them.
+  claim result == Operator { ..listing.entries[at].operator, scaled: result.scaled }
+
   var operator = listing.entries[at].operator
   for (gather, input) in listing.gathers_above(at) {
     gather_loops = listing.entries[gather].operator.loops
@@ -23,6 +26,9 @@ fn scale(total: Total, gather_loops: Loops, input_loops: Loops) -> Total {
   // It's the nearest whole microsecond to the exact share, and a half goes up.
   claim result % 1_000 == 0
   claim (result - 500) * input_loops <= total * gather_loops < (result + 500) * input_loops
+
+  // Workers are never blamed for more than the time that they took between them, but for rounding.
+  claim result <= total + 500
 
   microseconds = total.mul_div(gather_loops, i128(input_loops) * per_microsecond, :half_up)
     else panic("the share is less than the whole")
