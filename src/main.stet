@@ -10,8 +10,8 @@ import ./report
 
 // Compares two query plans, and ranks their operators by the change in their own time.
 //
-// A plan is the text that PostgreSQL prints for EXPLAIN ANALYZE, or is written by hand.
-// Then it has a line for each operator, with its children indented by two spaces:
+// A plan is the text that PostgreSQL prints for EXPLAIN ANALYZE, or is in our own format. That has
+// a line for each operator, with its children indented by two spaces:
 //   NAME [on TABLE] loops=COUNT time=MILLISECONDS
 // The loops cover the whole run. The time is an average for one loop, and includes the children.
 // "@NAME:" at the margin begins a shared subplan, and a child "@NAME [loops=COUNT]" refers to it.
