@@ -118,8 +118,6 @@ fn Listing.parent_at(self, column: Size) -> Size {
 
   var at = @waiting?.1 else Size(@entries.size - 1)
   while @entries[at].name_column + indent != column {
-    invariant is_open(@entries, at, @entries.size)
-
     at = @entries[at].parent else fail Problem.misplaced
   }
 
