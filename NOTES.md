@@ -27,8 +27,9 @@
     `(actual time=` in it, and is never scaled.
 
 ## Other rules that a user would notice
-- Times are exact, and only a scaled total is rounded. A time that needs more than six decimal places
-  is refused, and so is a total of more than 2^63 - 1 nanoseconds (292 years) before any scaling.
+- Times are exact, and only a scaled total is rounded. A time that needs more than six decimal
+  places is refused, and so is a total of more than 2^63 - 1 nanoseconds (292 years) before any
+  scaling.
 - If an operator's children total more than it does, as after rounding or parallel work, its own
   time is shown below zero, with the note `negative`.
 - The report shows three decimal places, or six if any own time needs them. Unchanged operators are

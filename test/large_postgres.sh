@@ -37,7 +37,8 @@ for differ in 1 0; do
   check_shape ctes 50001 0 'BEGIN {
     op(0, "CTE Scan on c" 50000 * '$differ', 50001, 1)
     for (i = 1; i <= 50000; i++) {
-      line(2, "CTE c" i * '$differ'); op(4, i > 1 ? "CTE Scan on c" (i - 1) * '$differ' : "Result", i, 1)
+      line(2, "CTE c" i * '$differ')
+      op(4, i > 1 ? "CTE Scan on c" (i - 1) * '$differ' : "Result", i, 1)
     }
   }'
 done

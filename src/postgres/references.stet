@@ -1,5 +1,4 @@
-// Works out who ran each CTE and InitPlan. PostgreSQL often lists one under an operator that
-// didn't.
+// Works out who ran each CTE and InitPlan. PostgreSQL often lists one under another operator.
 import ../problem { Refusal }
 import ./lines { trim_blanks }
 import ./listing { Listing }
