@@ -1,18 +1,21 @@
 # Notes
 
 ## Open questions about the spec
-- Before PostgreSQL 17, a prepared statement's `$1` looks just like an InitPlan's result. It's read
-  as the result, as the ticket says. If that makes two InitPlans refer to each other, the plan is
-  refused as circular. Should it be accepted, with one of the references dropped?
+- The ticket for `--min-change` doesn't say where the row of small changes goes. It's ranked by its
+  change like any other (rule 4), so many small changes can come first. Should it always be last?
+- Nor does it give that row's notes. It says `estimated` if any of its rows would (rule 8), and has
+  no other note. It shows no match, so it doesn't say that some of its pairs were guesses, and a
+  wrong guess can make two large changes look small. Should uncertain rows be kept out of it?
 
 ## Rules that must always hold
 1. An operator's own time is its total less its children's totals. A total is the time per loop
    multiplied by the loops, except that PostgreSQL's parallel work is scaled to the Gather's loops.
 2. No work is counted twice or lost. A plan's own times add up to its top operator's total, however
    many places refer to a subplan, and with CTEs, InitPlans and workers too.
-3. Every operator of both plans is in the report exactly once, so the changes add up to the change
-   in the whole query's time.
-4. The biggest change in own time comes first, whatever its sign.
+3. Every operator of both plans is in the report exactly once, in its own row or in the row of small
+   changes. So the changes that are shown add up to the change in the whole query's time.
+4. The biggest change in own time comes first, whatever its sign. That goes for the row of small
+   changes too.
 5. Inserting a step or swapping a join's inputs never makes an old operator look new. Nor does it
    ever put one in doubt by README.md's two last rules, on a pair's neighbors and its tables.
 6. A match that's a guess is marked as uncertain. Certain matches agree on which is above which,
@@ -25,6 +28,8 @@
    refused with a line number.
 10. A plan that's valid in our own format is read that way, even if its first operator has
     `(actual time=` in it, and is never scaled.
+11. A row that isn't small says just what it says without `--min-change`. Without that option, or
+    with 0, no row is small.
 
 ## Other rules that a user would notice
 - Times are exact, and only a scaled total is rounded. A time that needs more than six decimal
@@ -34,6 +39,7 @@
   time is shown below zero, with the note `negative`.
 - The report shows three decimal places, or six if any own time needs them. Unchanged operators are
   listed too, and a slowdown comes before a speedup of the same size.
+- The row of small changes comes after any other row with the very same change.
 - An estimate is in whole microseconds, unless its subplans' or callers' times are finer. The odd
   ones go to the callers with the most room, and among equals to those that come first. So swapping
   two such callers can move a microsecond between them. Callers with no room at all share evenly.
@@ -67,7 +73,7 @@ The rules above on how names, subplans and indentation are written are for our o
 - An ` on ` inside double quotes is part of a name, and doesn't begin the table.
 - A label with no operator is refused at the label's line, and a second operator at its own.
 - If one operator lists several CTEs of one name, a scan takes the last that comes before it in the
-  file, or else the last of all. CTEs or InitPlans that refer to each other are refused.
+  file, or else the last of all. CTEs or InitPlans that seem to refer to each other are refused.
 - A quote in an operator's details may run over several lines. One that's never closed ends with its
   line.
 - Below several Gathers, a total is scaled and rounded for each, from the nearest outward. A
