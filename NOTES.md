@@ -73,7 +73,7 @@ The rules above on how names, subplans and indentation are written are for our o
 - An ` on ` inside double quotes is part of a name, and doesn't begin the table.
 - A label with no operator is refused at the label's line, and a second operator at its own.
 - If one operator lists several CTEs of one name, a scan takes the last that comes before it in the
-  file, or else the last of all. CTEs or InitPlans that seem to refer to each other are refused.
+  file, or else the last of all.
 - A quote in an operator's details may run over several lines. One that's never closed ends with its
   line.
 - Below several Gathers, a total is scaled and rounded for each, from the nearest outward. A

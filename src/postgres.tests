@@ -169,6 +169,21 @@ test "CTEs that scan each other are refused" {
     == Refusal { line: 2, problem: :circular_subplan }
 }
 
+// The scan in d is of the outer c, but the text can't say so.
+test "CTEs that seem to scan each other, as an inner WITH reuses a name, are refused" {
+  lines = [
+    "A*",
+    "  CTE c",
+    "    ->  B*",
+    "  ->  CTE Scan on c*",
+    "        CTE d",
+    "          ->  CTE Scan on c c_1*",
+    "        CTE c",
+    "          ->  CTE Scan on d*",
+  ]
+  expect refusal(lines) == Refusal { line: 7, problem: :circular_subplan }
+}
+
 test "a scan that never ran pays nothing for a CTE that another ran" {
   plan = parse("""
     Append (actual time=0..10 rows=1 loops=1)
