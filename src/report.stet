@@ -3,11 +3,12 @@ part report_rules
 
 import unicode
 import ./matching { match_plans }
-import ./nanos { Nanos, Precision, is_exact, written }
+import ./nanos { Elapsed, Nanos, Precision, is_exact, written }
 import ./operator { Operator }
 import ./pairing { Doubt }
 import ./plan { Plan }
 import ./ranking { Row, own_time, rank }
+import ./small_changes { Shown, Sum, gather }
 
 // What a row may have to warn of. Each one that's used is explained below the table.
 table Note  | meaning: Str {
@@ -31,7 +32,8 @@ const headings: List<Text> = [
 
 const alignments: List<unicode.Align> = [:right, :right, :right]
 
-pub fn compare(before: Plan, after: Plan) -> Text {
+// Rows that changed by less than `min_change` are shown as one.
+pub fn compare(before: Plan, after: Plan, min_change: Elapsed = 0) -> Text {
   // No time is rounded.
   claim before table_of(_, _, _, precision, _) {
     suits(precision, before) and suits(precision, after)
@@ -40,13 +42,14 @@ pub fn compare(before: Plan, after: Plan) -> Text {
   // The report is the totals, then a table of just the ranked rows, and then the notes' meanings.
   claim any table_of(_, _, _, precision, _) returned table {
     any legend(_) returned meanings {
+      ranked = rank(before, after, match_plans(before, after))
       result
           == totals(before, after, precision) + unicode.format_table(table, alignments) + meanings
-        and lists(table, rank(before, after, match_plans(before, after)), before, after, precision)
+        and lists(table, gather(ranked, before, after, min_change), before, after, precision)
     }
   }
 
-  rows = rank(before, after, match_plans(before, after))
+  rows = gather(rank(before, after, match_plans(before, after)), before, after, min_change)
   precision = nanos.precision_for(before.own + after.own + [before.total(), after.total()])
   var notes_used = Set<Note>()
   table = table_of(rows, before, after, precision, edit notes_used)
@@ -54,30 +57,41 @@ pub fn compare(before: Plan, after: Plan) -> Text {
 }
 
 fn table_of(
-  rows: [Row],
+  rows: [Shown],
   before: Plan,
   after: Plan,
   precision: Precision,
   edit notes_used: Set<Note>,
 ) -> List<List<Text>> {
-  proved require every row in rows {
-    row.change == own_time(after, row.after) - own_time(before, row.before)
+  proved require every shown in rows {
+    if shown is :single(row) {
+      row.change == own_time(after, row.after) - own_time(before, row.before)
+    }
   }
 
   claim lists(result, rows, before, after, precision)
 
   var table: List<List<Text>> = [headings]
-  for at, row in rows {
+  for at, shown in rows {
     invariant lists(table, rows[..at], before, after, precision)
 
-    (earlier, later) = (entry(before, row.before), entry(after, row.after))
-    notes = notes_on(row, earlier, later)
-    notes_used.extend(notes)
-    line = cells(row, earlier, later, notes, precision)
-    prove shows_times(line, row, before, after, precision)
-    prove shows_operators(line, row, before, after)
-    prove shows_marks(line, row, before, after)
-    table.push(line)
+    match shown {
+      :single(row) => {
+        (earlier, later) = (entry(before, row.before), entry(after, row.after))
+        notes = notes_on(row, earlier, later)
+        notes_used.extend(notes)
+        line = cells(row, earlier, later, notes, precision)
+        prove shows_times(line, row, before, after, precision)
+        prove shows_operators(line, row, before, after)
+        prove shows_marks(line, row, before, after)
+        table.push(line)
+      }
+      :gathered(sum) => {
+        notes: List<Note> = if sum.is_estimated { [:estimated] } else { [] }
+        notes_used.extend(notes)
+        table.push(sum_cells(sum, notes, precision))
+      }
+    }
   }
 
   table
@@ -131,6 +145,19 @@ fn cells(
     "{before.map(found => "{found.line}") else "-"}/{after.map(found => "{found.line}") else "-"}",
     verdict(row.before is not none, row.after is not none, row.doubt is not none),
     from_to(before?.title, after?.title),
+    names_of(notes),
+  ]
+}
+
+fn sum_cells(sum: Sum, notes: [Note], precision: Precision) -> List<Text> {
+  [
+    signed(sum.change, precision),
+    sum.before.map(own => nanos.show(own, precision)) else "-",
+    sum.after.map(own => nanos.show(own, precision)) else "-",
+    "-",
+    "-",
+    "-",
+    "{sum.count.with_commas()} small changes",
     names_of(notes),
   ]
 }

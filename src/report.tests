@@ -2,8 +2,8 @@ import random { Rng }
 import ./model { Model }
 import ./parse { parse }
 
-fn expect_report(before: Str, after: Str, expected: Str) {
-  expect compare(parse(before), parse(after)) == "{expected}\n"
+fn expect_report(before: Str, after: Str, expected: Str, min_change: Elapsed = 0) {
+  expect compare(parse(before), parse(after), min_change) == "{expected}\n"
 }
 
 test "each operator has a row, with its own times, loops and lines" {
@@ -235,7 +235,63 @@ test "a name can't send commands to the terminal" {
   expect not compare(plan, plan).contains("\u{1b}")
 }
 
+test "small changes that add up to more than a large one come before it" {
+  before = """
+    Append loops=1 time=16
+      Scan on a loops=1 time=5
+      Scan on b loops=1 time=5
+      Scan on c loops=1 time=5
+    """
+  after = """
+    Append loops=1 time=15.2
+      Scan on a loops=1 time=4.1
+      Scan on b loops=1 time=6
+      Scan on c loops=1 time=4.1
+    """
+  report = """
+    Total: 16.000 -> 15.200 (-0.800). All times are in milliseconds.
+
+    change  own before  own after  loops  lines  match    operator         notes
+    -1.800      11.000      9.200  -      -      -        3 small changes
+    +1.000       5.000      6.000  1      3/3    matched  Scan on b
+    """
+  expect_report(before, after, report, min_change: 1_000_000)
+}
+
+test "a sum says that it holds an estimate, and its rows' other notes aren't explained" {
+  before = """
+    Append loops=1 time=19
+      Read loops=1 time=15
+        @s
+      Read loops=1 time=5
+        @s
+    @s:
+      Scan on a loops=1 time=8
+    """
+  after = """
+    Append loops=1 time=38
+      Read loops=1 time=38
+        Scan on a loops=1 time=28
+    """
+  report = """
+    Total: 19.000 -> 38.000 (+19.000). All times are in milliseconds.
+
+     change  own before  own after  loops  lines  match    operator         notes
+    +20.000       8.000     28.000  1      7/3    matched  Scan on a
+     -1.000      11.000     10.000  -      -      -        3 small changes  estimated
+
+    estimated: a plan doesn't say how much of a shared subplan it ran
+    """
+  expect_report(before, after, report, min_change: 4_000_000)
+}
+
+test "a count of small changes has commas" {
+  plan = parse("Append loops=1 time=0\n" + "  Scan loops=1 time=0\n".repeat(1_199))
+  expect compare(plan, plan, 1).ends_with("  1,200 small changes\n")
+}
+
 // A row as a person would read it off the screen. Each side has a line number and an own time.
+// The row of small changes is given line 0.
 type Printed {
   change: Int,
   before: (Int, Int)?,
@@ -263,7 +319,9 @@ fn read_row(heading_line: Str, line: Str) -> Printed {
   padded = line.pad_end(heading_line.size)
   edges.push(padded.size)
   cells = List.filled_by(8, at => Text(padded[edges[at]..edges[at + 1]].trim()))
-  (earlier, some(later)) = cells[4].cut('/') else panic("a row has two lines")
+  is_sum = cells[6].ends_with(" small changes")
+  lines = if is_sum { "0/0" } else { cells[4][..] }
+  (earlier, some(later)) = lines.cut('/') else panic("a row has two lines")
   Printed {
     change: read_time(cells[0]) else panic("a row has a change"),
     before: read_side(earlier, cells[1]),
@@ -275,8 +333,8 @@ fn read_row(heading_line: Str, line: Str) -> Printed {
 }
 
 // Reads the report on two models, and checks that the notes that it uses are those it explains.
-fn printed_rows(before: Model, after: Model) -> List<Printed> {
-  report = compare(parse(before.write().text()), parse(after.write().text()))
+fn printed_rows(before: Model, after: Model, min_change: Elapsed = 0) -> List<Printed> {
+  report = compare(parse(before.write().text()), parse(after.write().text()), min_change)
   parts = report.split_text("\n\n").list()
   lines = parts[1].lines()
   rows = lines[1..].map(line => read_row(lines[0], line))
@@ -342,4 +400,38 @@ test "between any two plans, the printed marks agree with the rest of their rows
 
     if row.after is none { expect row.verdict.starts_with("removed") }
   }
+}
+
+fn summed_side(rows: [Printed], side: fn(Printed) -> (Int, Int)?) -> (Int, Int)? {
+  times = rows.filter_map(row => side(row)?.1)
+  if times.is_empty() { none } else { (0, times.sum()) }
+}
+
+// What a person would make of the full report's rows, by hand.
+fn gathered_by_hand(rows: [Printed], min_change: Int) -> List<Printed> {
+  small = rows.filter(row => -min_change < row.change < min_change)
+  if small.size <= 1 { return copy rows }
+
+  sum = Printed {
+    change: small.sum(row => row.change),
+    before: summed_side(small, row => row.before),
+    after: summed_side(small, row => row.after),
+    verdict: "-",
+    titles: ["{small.size} small changes"],
+    notes: if small.any(row => row.notes.has("estimated")) { ["estimated"] } else { [] },
+  }
+
+  (rows.filter(row => not small.has(row)) + [sum]).sorted_by(
+    row => (-row.change.abs(), -row.change)
+  )
+}
+
+test "with a minimum at or just above any row's change, the report is the full one, gathered" (
+  seed: u64,
+) {
+  var rng = random.new(seed)
+  (before, after) = two_plans(edit rng)
+  rows = printed_rows(before, after)
+  min_change = rows[rng.below(rows.size)].change.abs() + rng.below(2)
+  expect printed_rows(before, after, min_change) == gathered_by_hand(rows, min_change)
 }

@@ -15,16 +15,37 @@ spec fn totals(before: Plan, after: Plan, precision: Precision) -> [u8] {
 // Whether a table has the headings, and then a line for each row, in order.
 spec fn lists(
   table: [List<Text>],
-  rows: [Row],
+  rows: [Shown],
   before: Plan,
   after: Plan,
   precision: Precision,
 ) -> Bool {
-  table.size == rows.size + 1 and table[0] == headings and every at, row in rows {
-    shows_times(table[at + 1], row, before, after, precision)
-      and shows_operators(table[at + 1], row, before, after)
-      and shows_marks(table[at + 1], row, before, after)
+  table.size == rows.size + 1
+    and table[0] == headings
+    and every at, shown in rows { shows(table[at + 1], shown, before, after, precision) }
+}
+
+spec fn shows(line: [Text], shown: Shown, before: Plan, after: Plan, precision: Precision) -> Bool {
+  match shown {
+    :single(row) => {
+      shows_times(line, row, before, after, precision)
+        and shows_operators(line, row, before, after)
+        and shows_marks(line, row, before, after)
+    }
+    :gathered(sum) => shows_sum(line, sum, precision)
   }
+}
+
+spec fn shows_sum(line: [Text], sum: Sum, precision: Precision) -> Bool {
+  line.size == 8
+    and line[0] == change_text(sum.change, precision)
+    and line[1] == (if sum.before is some(was) { written(was, precision) } else { "-" })
+    and line[2] == (if sum.after is some(now) { written(now, precision) } else { "-" })
+    and line[3] == "-"
+    and line[4] == "-"
+    and line[5] == "-"
+    and line[6] == decimal_with_commas(sum.count) + " small changes"
+    and line[7] == notes_text(none, sum.is_estimated, false, false)
 }
 
 spec fn shows_times(
