@@ -1,9 +1,10 @@
-// plandiff BEFORE AFTER
+// plandiff [--min-change MS] BEFORE AFTER
 //
 // Only this module reads files or prints.
 import cli
 import io
 import system
+import ./nanos { Elapsed }
 import ./parse { parse }
 import ./plan { Plan }
 import ./report
@@ -16,11 +17,27 @@ import ./report
 // The loops cover the whole run. The time is an average for one loop, and includes the children.
 // "@NAME:" at the margin begins a shared subplan, and a child "@NAME [loops=COUNT]" refers to it.
 data Options {
-  before: cli.File,  // the plan from before the change
-  after: cli.File,   // the plan from after it
+  before: cli.File,        // the plan from before the change
+  after: cli.File,         // the plan from after it
+  min_change: MinChange?,  // gather changes of less than MS milliseconds into one row
 }
 
-Options is cli.Cli { before as "BEFORE", after as "AFTER" }
+Options is cli.Cli {
+  before as "BEFORE", after as "AFTER", min_change as "--min-change MS"
+}
+
+// It's written as `time=` is in a plan.
+type MinChange { time: Elapsed }
+
+MinChange is Shown {
+  fn text(self) -> Text { nanos.show(@time, :nanoseconds).replace(",", "") }
+}
+
+MinChange is FromText {
+  misfit = "must be milliseconds, from 0 to 292 years, with up to 6 decimal places"
+
+  fn read(text: Str) -> MinChange? { MinChange { time: try nanos.read(text) } }
+}
 
 type Failure { exit_code: u8, message: Text }
 
@@ -46,12 +63,13 @@ fn run(options: Options) {
       any read_plan(second) returned later {
         identical(first, options.before)
           and identical(second, options.after)
-          and io.printed() == report.compare(earlier, later)
+          and io.printed() == report.compare(earlier, later, options.min_change?.time else 0)
       }
     }
   }
 
-  output = report.compare(read_plan(options.before), read_plan(options.after))
+  min_change = options.min_change?.time else 0
+  output = report.compare(read_plan(options.before), read_plan(options.after), min_change)
   io.with_stdout(print => print(output)) catch e {
     fail Failure { exit_code: output_lost, message: "the report is incomplete: {e.text()}" }
   }

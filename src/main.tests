@@ -84,6 +84,12 @@ test "it takes two files that can be read, and its help gives the format" with s
   })
 }
 
+test "the help gives the option" with scenarios {
+  with_tool(() => {
+    expect run_command("--help").stdout.contains("--min-change MS  gather")
+  })
+}
+
 test "a reader that goes away ends the tool with 141" with scenarios {
   with_tool(() => {
     process = start_command("fast slow")
@@ -102,6 +108,7 @@ test "a damaged plan is compared or refused, with no panic or hang" (position: u
   })
 }
 
-test "the README shows what its example prints" {
+test "the README shows what its examples print" {
   expect readme.contains(report.compare(parse(before_example), parse(after_example)))
+  expect readme.contains(report.compare(parse(before_example), parse(after_example), 2_000_000))
 }

@@ -2,22 +2,23 @@
 import server/scenarios { CommandResult, run_command }
 import ./main
 
-fn expect_result(before: Str, after: Str, expected: CommandResult) {
+fn expect_result(before: Str, after: Str, expected: CommandResult, options: Str = "") {
   files = [("before.txt", "{before}\n"), ("after.txt", "{after}\n")]
   scenarios.run(main.main, autostart: false, files: files.map(x => (x.0, x.1.bytes)), () => {
-    expect run_command("before.txt after.txt") == expected
+    expect run_command("{options} before.txt after.txt") == expected
   })
 }
 
-fn expect_report(before: Str, after: Str, report: Str) {
-  expect_result(before, after, CommandResult { stdout: "{report}\n" })
+fn expect_report(before: Str, after: Str, report: Str, options: Str = "") {
+  expect_result(before, after, CommandResult { stdout: "{report}\n" }, options)
 }
 
 fn expect_refusal(before: Str, after: Str, message: Str) {
   expect_result(before, after, CommandResult { exit_code: 1, stderr: "plandiff: {message}\n" })
 }
 
-test "two plans are read as psql prints them" with scenarios {
+test "two plans are read as psql prints them, and their small changes can be gathered"
+    with scenarios {
   before = """
                                                                                   QUERY PLAN                                                                              
     ----------------------------------------------------------------------------------------------------------------------------------------------------------------------
@@ -124,6 +125,20 @@ test "two plans are read as psql prints them" with scenarios {
     replaced: it has a different name, but reads the same tables
     """
   expect_report(before, after, report)
+
+  short_report = """
+    Total: 17.302 -> 141.616 (+124.314). All times are in milliseconds.
+
+     change  own before  own after  loops       lines  match      operator                                                             notes
+    +42.672       0.420     43.092  1           18/24  uncertain  Nested Loop -> Hash Join                                             replaced
+    +36.273       4.600     40.873  100 -> 1    25/27  uncertain  Bitmap Heap Scan on orders -> Seq Scan on orders                     replaced
+    +29.516       1.603     31.119  1           16/16  uncertain  Nested Loop -> Hash Join                                             replaced
+    +15.421       9.000     24.421  3,000 -> 1  32/19  uncertain  Index Scan using payments_order on payments -> Seq Scan on payments  replaced
+     +0.432       1.679      2.111  -           -      -          8 small changes
+
+    replaced: it has a different name, but reads the same tables
+    """
+  expect_report(before, after, short_report, options: "--min-change 1")
 }
 
 test "the two files may differ in format" with scenarios {
