@@ -29,6 +29,11 @@ check_shape partitions 100001 'BEGIN {
   for (i = 0; i < 50000; i++) { op(1, "Sort", 2); op(2, "Scan on p" (later ? 49999 - i : i), 1) }
 }'
 
+# All but the Limit are small changes.
+"$PROGRAM" --min-change 7 partitions.0 partitions.1 > out
+sed -n '5,$p' out | tr -s ' ' > rest
+echo ' 0.000 100,000.000 100,000.000 - - - 100,001 small changes' | diff - rest
+
 check_shape twins 100001 'BEGIN {
   top(6000000); op(0, "Append", 6000000)
   for (i = 0; i < 100000; i++) op(1, "Scan on a", (later ? 99999 - i : i) / 1000)
