@@ -8,7 +8,7 @@ import ./operator { Operator }
 import ./pairing { Doubt }
 import ./plan { Plan }
 import ./ranking { Row, own_time, rank }
-import ./small_changes { Shown, Sum, gather }
+import ./small_changes { Shown, Sum, change_of, gather }
 
 // What a row may have to warn of. Each one that's used is explained below the table.
 table Note  | meaning: Str {
@@ -39,7 +39,13 @@ pub fn compare(before: Plan, after: Plan, min_change: Elapsed = 0) -> Text {
     suits(precision, before) and suits(precision, after)
   }
 
-  // The report is the totals, then a table of just the ranked rows, and then the notes' meanings.
+  // The changes that are shown add up to the change in the total.
+  claim before table_of(shown, _, _, _, _) {
+    shown.sum(row => change_of(row)) == after.total() - before.total()
+  }
+
+  // The report is the totals, then a table of just the ranked rows, with the small ones gathered,
+  // and then the notes' meanings.
   claim any table_of(_, _, _, precision, _) returned table {
     any legend(_) returned meanings {
       ranked = rank(before, after, match_plans(before, after))
