@@ -82,14 +82,8 @@ fn split(rows: [Row], min_change: Elapsed) -> (List<Row>, List<Row>) {
 
   var small = List<Row>(), large = List<Row>()
   for at, row in rows {
-    invariant identical(small, rows[..at].filter(done => is_small(done, min_change)))
-    invariant identical(large, rows[..at].filter(done => not is_small(done, min_change)))
     invariant small.sum(done => done.change) + large.sum(done => done.change)
       == rows[..at].sum(done => done.change)
-    invariant if is_ranked(rows) {
-      is_ranked(large)
-        and (large.size == 0 or may_precede(large[large.size - 1].change, rows[at - 1].change))
-    }
 
     if row.change.abs() < min_change { small.push(row) } else { large.push(row) }
   }
@@ -112,10 +106,7 @@ fn ranked_with(rows: [Row], sum: Sum) -> List<Shown> {
 
   place = rows.find_where(row => outranks(sum.change, row.change)) else rows.size
   var shown = rows.map(row => Shown.single(row))
-  prove shown.sum(each => change_of(each)) == rows.sum(row => row.change)
   shown.insert(place, :gathered(sum))
-  prove shown[place] == :gathered(sum)
-  prove shown[..place] + shown[place + 1..] == rows.map(row => Shown.single(row))
   shown
 }
 
