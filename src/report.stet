@@ -8,7 +8,7 @@ import ./operator { Operator }
 import ./pairing { Doubt }
 import ./plan { Plan }
 import ./ranking { Row, own_time, rank }
-import ./small_changes { Shown, Sum, change_of, gather }
+import ./small_changes { ShownRow, Sum, change_of, gather }
 
 // What a row may have to warn of. Each one that's used is explained below the table.
 table Note  | meaning: Str {
@@ -63,7 +63,7 @@ pub fn compare(before: Plan, after: Plan, min_change: Elapsed = 0) -> Text {
 }
 
 fn table_of(
-  rows: [Shown],
+  rows: [ShownRow],
   before: Plan,
   after: Plan,
   precision: Precision,

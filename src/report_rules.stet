@@ -15,7 +15,7 @@ spec fn totals(before: Plan, after: Plan, precision: Precision) -> [u8] {
 // Whether a table has the headings, and then a line for each row, in order.
 spec fn lists(
   table: [List<Text>],
-  rows: [Shown],
+  rows: [ShownRow],
   before: Plan,
   after: Plan,
   precision: Precision,
@@ -25,7 +25,13 @@ spec fn lists(
     and every at, shown in rows { shows(table[at + 1], shown, before, after, precision) }
 }
 
-spec fn shows(line: [Text], shown: Shown, before: Plan, after: Plan, precision: Precision) -> Bool {
+spec fn shows(
+  line: [Text],
+  shown: ShownRow,
+  before: Plan,
+  after: Plan,
+  precision: Precision,
+) -> Bool {
   match shown {
     :single(row) => {
       shows_times(line, row, before, after, precision)

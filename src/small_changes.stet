@@ -7,9 +7,9 @@ import ./ranking { Row, own_time }
 pub data Sum { count: Size, change: Nanos, before: Nanos?, after: Nanos?, is_estimated: Bool }
 
 // A row of the report.
-pub type Shown = single(Row) | gathered(Sum)
+pub type ShownRow = single(Row) | gathered(Sum)
 
-pub spec fn change_of(shown: Shown) -> Int {
+pub spec fn change_of(shown: ShownRow) -> Int {
   match shown {
     :single(row) => row.change
     :gathered(sum) => sum.change
@@ -43,7 +43,7 @@ spec fn has_estimate(row: Row, before: Plan, after: Plan) -> Bool {
     or (row.after is some(now) and after.estimated.has(now))
 }
 
-pub fn gather(rows: [Row], before: Plan, after: Plan, min_change: Elapsed) -> List<Shown> {
+pub fn gather(rows: [Row], before: Plan, after: Plan, min_change: Elapsed) -> List<ShownRow> {
   proved require is_ranked(rows)
 
   // No change is lost or counted twice, and the biggest still comes first.
@@ -54,7 +54,7 @@ pub fn gather(rows: [Row], before: Plan, after: Plan, min_change: Elapsed) -> Li
 
   // With no minimum, or fewer than two small rows, every row is shown as it is.
   claim if min_change == 0 or rows.count(row => is_small(row, min_change)) < 2 {
-    result == rows.map(row => Shown.single(row))
+    result == rows.map(row => ShownRow.single(row))
   }
 
   // Otherwise one row stands for just the small ones, and the rest are as they were, in order.
@@ -63,12 +63,12 @@ pub fn gather(rows: [Row], before: Plan, after: Plan, min_change: Elapsed) -> Li
       shown is :gathered(sum)
         and is_sum_of(sum, rows.filter(row => is_small(row, min_change)), before, after)
         and result[..at] + result[at + 1..]
-          == rows.filter(row => not is_small(row, min_change)).map(row => Shown.single(row))
+          == rows.filter(row => not is_small(row, min_change)).map(row => ShownRow.single(row))
     }
   }
 
   (small, large) = split(rows, min_change)
-  if small.size < 2 { return rows.map(row => Shown.single(row)) }
+  if small.size < 2 { return rows.map(row => ShownRow.single(row)) }
   ranked_with(large, sum_of(small, before, after))
 }
 
@@ -92,7 +92,7 @@ fn split(rows: [Row], min_change: Elapsed) -> (List<Row>, List<Row>) {
 }
 
 // Many small changes can add up to more than a large one, so the sum isn't always last.
-fn ranked_with(rows: [Row], sum: Sum) -> List<Shown> {
+fn ranked_with(rows: [Row], sum: Sum) -> List<ShownRow> {
   proved require is_ranked(rows)
   claim result.sum(shown => change_of(shown)) == rows.sum(row => row.change) + sum.change
   claim every at in 1..result.size {
@@ -101,11 +101,11 @@ fn ranked_with(rows: [Row], sum: Sum) -> List<Shown> {
 
   claim any at, shown in result {
     shown == :gathered(sum)
-      and result[..at] + result[at + 1..] == rows.map(row => Shown.single(row))
+      and result[..at] + result[at + 1..] == rows.map(row => ShownRow.single(row))
   }
 
   place = rows.find_where(row => outranks(sum.change, row.change)) else rows.size
-  var shown = rows.map(row => Shown.single(row))
+  var shown = rows.map(row => ShownRow.single(row))
   shown.insert(place, :gathered(sum))
   shown
 }

@@ -2,7 +2,7 @@ import ./matching { match_plans }
 import ./parse { parse }
 import ./ranking { rank }
 
-fn shown_for(before: Str, after: Str, min_change: Elapsed) -> List<Shown> {
+fn shown_for(before: Str, after: Str, min_change: Elapsed) -> List<ShownRow> {
   (earlier, later) = (parse(before), parse(after))
   gather(rank(earlier, later, match_plans(earlier, later)), earlier, later, min_change)
 }
