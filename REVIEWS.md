@@ -99,3 +99,118 @@ These follow the rules as they're written, so they aren't counted as bugs. Each 
 10. **One unlikely shape is slow.** An Append has N like Joins, and each refers to its own subplan
     and the next Join's. The subplans all scan one table. Against itself, that takes 2 s for
     N = 4,000, 15 s for 10,000 and 165 s for 20,000.
+
+## 2027-01-06, second review, at cd4ddf9
+
+Three more bugs, and none needs a subplan. The code hasn't changed, so bugs 1 and 2 are still open.
+The numbers go on from the first review's.
+
+### What was tried
+- 80,000 generated pairs with no subplans, where steps and joins were dropped, added, swapped or
+  given another method. They checked the partners, and that `replaced` is true, which found bug 4.
+  No single edit gave a wrong certain match. Two edits sometimes did, which led to bug 3.
+- 10,000 pairs with subplans, of up to 300 operators and 200 tables. Reordering the inputs or the
+  subplans, writing one in place, or exchanging the files changed no pair or note. No `matched` pair
+  was over wholly different tables.
+- 30,000 estimates with up to 30 callers and 30 subplans, and times of up to 285 years, against
+  an exact model. None went further below zero than it had to.
+- About ten PostgreSQL plans, with a self-join, a recursive CTE, a Parallel Append, schemas and
+  damage from pasting. They were written by hand again, since the server doesn't run as root.
+- Links, odd file names, UTF-16, wide and right-to-left characters, and a closed output.
+- A 27 MB filter, 30,000 partitions that share 40 InitPlans, 10,000 CTEs that read each other, a
+  grid of 40,000 estimates, and unrelated plans of 100,000 operators. Each took under 3 s.
+
+### Bug 3: when two joins change method, unchanged scans are crossed and `matched`
+Before is this. After is the same, but line 2 is a `Merge Join` and line 5 is a `Nested Loop`.
+
+```
+Append loops=1 time=600
+  Hash Join loops=1 time=530
+    Seq Scan on orders loops=1 time=500
+    Seq Scan on customers loops=1 time=20
+  Merge Join loops=1 time=60
+    Seq Scan on orders loops=1 time=10
+    Seq Scan on items loops=1 time=40
+```
+
+**Right:** the scans of orders are 3/3 and 6/6, with no change, as they are if only line 2 changes.
+Each has the same place, time and table beside it. Any other pairing is a guess, and has to say
+`uncertain`, by SPEC.md and rule 6 in NOTES.md.
+
+**Got:** a slowdown that never happened is first, with no note. The report is certain of the scans,
+though it doubts the Merge Join that's above one of them, and has other joins above the other.
+
+```
++490.000      10.000    500.000  1      6/3    matched    Seq Scan on orders
+-490.000     500.000     10.000  1      3/6    matched    Seq Scan on orders
+…
+   0.000      10.000     10.000  1      5/2    uncertain  Merge Join             moved
+```
+
+The same two rows come if the joins just trade methods, and in PostgreSQL's format when a Hash Join
+and a Nested Loop do. It looks like bug 1, but README.md warns only of plans with a shared subplan.
+This takes no more than a `UNION ALL` that reads one table twice.
+
+### Bug 4: `replaced` pairs joins of different tables, and says that they're the same
+Before, and then after:
+
+```
+Hash Join loops=1 time=535
+  Hash Join loops=1 time=25
+    Seq Scan on orders loops=1 time=10
+    Seq Scan on customers loops=1 time=10
+  Seq Scan on payments loops=1 time=10
+```
+
+```
+Nested Loop loops=1 time=520
+  Seq Scan on orders loops=1 time=10
+  Seq Scan on customers loops=1 time=10
+```
+
+**Right:** the Nested Loop replaces line 2, at +495, and line 1 is removed, at -500. README.md says
+that a `replaced` join "joins the same tables", and only line 2 does.
+
+**Got:** the join that became 100 times slower shows no change, and the legend says that the pair
+"reads the same tables". With `--min-change 1`, the Nested Loop isn't shown at all.
+
+```
+ -5.000       5.000          -  1      2/-    removed (uncertain)  Hash Join                 replaced
+  0.000     500.000    500.000  1      1/1    uncertain            Hash Join -> Nested Loop  replaced
+```
+
+A Merge Join of orders and customers is also `replaced` by a Hash Join of orders and payments. So is
+`Seq Scan on orders` by `Seq Scan on archive`, if both use the same two InitPlans.
+
+### Bug 5: PostgreSQL operators that share a line are read as one
+Before is this. After is the same text on one line, as `echo $plan` without quotes writes it.
+
+```
+Limit (actual time=0..600 rows=1 loops=1)
+  ->  Sort (actual time=0..590 rows=1 loops=1)
+        ->  Seq Scan on orders (actual time=0..40 rows=1 loops=1)
+```
+
+**Right:** line 1 of after is refused. By rule 9, every operator has a row or the file is refused.
+
+**Got:** exit 0 and `Total: 600.000 -> 40.000 (-560.000)`, with the Limit and the Sort `removed`.
+The only hint is one very long name. Losing one line break between two operators in a longer plan
+loses an operator too. A joined line that ends in a detail, such as `Execution Time:`, is refused.
+
+### For the owner to decide
+These follow the rules as they're written, but could mislead.
+
+11. **Swapping the inputs of a PostgreSQL self-join gives a certain, false slowdown.** A Hash Join
+    reads `staff e` (500 ms) and hashes `staff m` (10 ms), and then the other way around. Neither
+    scan changed, but they're `matched` at +490 and -490, with no note. The aliases say which is
+    which, but the rule is to drop them. Should they tell like scans apart, or at least cast doubt?
+12. **A slow partition is blamed mostly on the Gather.** Below a Parallel Append with 3 loops, a
+    scan with `loops=1` went from 290 to 890 ms. One process ran it, and the query waited for all of
+    it. The Gather is first at +400, with no note, and the scan gets +200.
+13. **Using `VERBOSE` for just one plan makes every scan `new` or `removed`,** with no doubt, since
+    `orders` becomes `public.orders`. README.md suggests `VERBOSE`, but doesn't say to use it twice.
+14. **An InitPlan that only a Sort names is blamed twice,** as in case 1. The Sort has
+    `Sort Key: ((o.total / $0))`, but the scan below it runs the InitPlan. When that slowed by
+    450 ms, the scan was first at +450, with no note, and the Sort was -450.
+15. **A plan with each line in double quotes,** as a CSV export may write it, is refused with "use
+    EXPLAIN ANALYZE with timing on", though it has timings.
