@@ -392,3 +392,17 @@ test "a row is marked if it's scaled in either plan" with scenarios {
     """
   expect_report(before, after, report)
 }
+
+test "two operators that share a line are refused" with scenarios {
+  before = """
+    Limit (actual time=0.010..600.000 rows=1 loops=1)
+      ->  Sort (actual time=0.010..590.000 rows=1 loops=1)
+            ->  Seq Scan on orders (actual time=0.010..40.000 rows=1 loops=1)
+    """
+  after = """
+    Limit (actual time=0.010..600.000 rows=1 loops=1)
+      ->  Sort (actual time=0.010..590.000 rows=1 loops=1)        ->  Seq Scan on orders (actual time=0.010..40.000 rows=1 loops=1)
+    """
+  problem = "an operator needs a line of its own, and a line break may have been lost"
+  expect_refusal(before, after, "after.txt: line 2: {problem}")
+}
