@@ -270,3 +270,18 @@ test "with a byte damaged, a plan keeps each operator that still has a timing, o
     }
   }
 }
+
+test "whichever line breaks are lost, a plan keeps every operator or is refused" (seed: u64) {
+  var rng = random.new(seed)
+  for _ in 0..10 {
+    sample = Sample.random(edit rng)
+    var lines = sample.write(edit rng).lines
+    first = rng.below(lines.size)
+    end = first + 1 + rng.below(lines.size - first)
+    joined = lines[first..end].join(if rng.below(2) == 0 { "" } else { " " })
+    lines.remove_range(first + 1, end)
+    lines[first] = joined
+    plan = parse(lines.join("\n")) catch _ { continue }
+    expect plan.size() == sample.operators.size
+  }
+}
