@@ -16,6 +16,7 @@ pub table Problem  | message: Str {
   misplaced        | "bad indentation: arrows and labels go two columns right of a parent's name"
   empty_label      | "bad indentation: expected this label's operator, two columns right of it"
   no_arrow         | "bad indentation: the line has a timing but no arrow, and a file holds one plan"
+  joined_lines     | "an operator needs a line of its own, and a line break may have been lost"
   no_timing        | "the operator has no timing: use EXPLAIN ANALYZE with timing on"
   no_top           | "the plan has no top operator"
   no_name          | "expected an operator's name"

@@ -46,9 +46,13 @@ pub fn read_line(bytes: [u8], number: Int) -> Line {
     read_label(content).map(kind => Label { line: number, column: skip_spaces(text, 0), kind })
   check_line_end(text)
 
-  // Either of these may be an operator, which would be lost if it were taken for a detail.
+  // Any of these may be an operator, which would be lost if it were taken for a detail.
   if not content.is_empty() and not starts_visibly(content) { fail Problem.not_spaces }
   if cut_timing(content) is not none { fail Problem.no_arrow }
+  if outside(any_quote, content).cut_text(arrow).1 is some(rest) and has_timing(rest) {
+    fail Problem.joined_lines
+  }
+
   if label is some(found) { :label(found) } else { :detail(content) }
 }
 
@@ -84,6 +88,7 @@ fn read_named(text: Str, from: Size, line: Int) -> Named {
   column = skip_spaces(text, from)
   check_line_end(text)
   (title, timing) = cut_timing(trim_blanks(text[column..])) else fail Problem.no_timing
+  if has_timing(outside(`"`, title)) { fail Problem.joined_lines }
   words = words_of(without_costs(title))
   name = words[..words.find("on") else words.size]
   if name.is_empty() { fail Problem.no_name }
@@ -107,6 +112,23 @@ fn cut_timing(content: Str) -> (Str, Timing)? {
   if not rows.starts_with("rows=") { return none }
   (_, per_loop) = (try time.strip_prefix("time=")).cut_text("..")
   (before, Timing { per_loop: try per_loop, loops: try loops.strip_prefix("loops=") })
+}
+
+fn has_timing(text: Str) -> Bool {
+  text.contains("(actual time=") or text.contains("(never executed)")
+}
+
+const any_quote = ascii_set("'\"")
+
+// Returns a text with nothing left inside these quotes. One that isn't closed runs to the end.
+fn outside(quotes: AsciiSet, text: Str) -> Text {
+  var kept = "", rest = text
+  while rest.bytes.find_in(quotes) is some(at) {
+    kept.add(rest[..at + 1])
+    rest = rest[at + 1..].cut(rest[at]).1 else ""
+  }
+
+  kept + rest
 }
 
 fn without_costs(title: Str) -> Str {

@@ -76,6 +76,23 @@ test "a line that has a timing but no arrow is bad indentation" {
     == :no_arrow
 }
 
+test "an operator's line has no second timing, outside double quotes" {
+  (first, second) = (each(timing, "(never executed)"), each(timing, "(never executed)"))
+  between = each("", "  ->  B ", ` Filter: (a = '"')  ->  B `)
+  line = `Scan on "it's" ` + first + between + second
+  expect problem_in("  ->  {line}") == :joined_lines
+  expect read_top(line, 1) fails :joined_lines
+  expect name_and_table(`Scan on "a "" ` + first + `"`) == ("Scan", `"a "" ` + first + `"`)
+}
+
+test "an operator in the middle of a detail or a label is refused, unless it's in quotes" {
+  operator = "->  Sort {each(timing, "(never executed)")}"
+  expect problem_in("  {each("Filter: (a = 'x')", "SubPlan 1")}  {operator}  Sort Key: a")
+    == :joined_lines
+  quote = each("'", `"`)
+  expect problem_in("  Filter: (a -> {quote}{operator}{quote} = 1)") is none
+}
+
 test "nothing but spaces can come before an arrow or a name" {
   hidden = each("\t", "\r", "\u{a0}", "\u{200b}", "\u{1b}[1m", "\u{2800}")
   expect problem_in("  {hidden}->  Sort {timing}{each("", "\u{1b}[0m")}") == :not_spaces
