@@ -406,3 +406,29 @@ test "two operators that share a line are refused" with scenarios {
   problem = "an operator needs a line of its own, and a line break may have been lost"
   expect_refusal(before, after, "after.txt: line 2: {problem}")
 }
+
+test "the row of small changes says that twins in it were guessed at" with scenarios {
+  before = """
+    Append  (cost=0.00..10.00 rows=2 width=4) (actual time=0.010..902.000 rows=2 loops=1)
+      ->  Seq Scan on orders  (cost=0.00..5.00 rows=1 width=4) (actual time=0.010..1.000 rows=1 loops=1)
+            Filter: (status = 'open')
+      ->  Seq Scan on orders orders_1  (cost=0.00..5.00 rows=1 width=4) (actual time=0.010..900.000 rows=1 loops=1)
+            Filter: (status = 'paid')
+    """
+  after = """
+    Append  (cost=0.00..10.00 rows=2 width=4) (actual time=0.010..902.400 rows=2 loops=1)
+      ->  Seq Scan on orders  (cost=0.00..5.00 rows=1 width=4) (actual time=0.010..900.300 rows=1 loops=1)
+            Filter: (status = 'open')
+      ->  Seq Scan on orders orders_1  (cost=0.00..5.00 rows=1 width=4) (actual time=0.010..1.100 rows=1 loops=1)
+            Filter: (status = 'paid')
+    """
+  report = """
+    Total: 902.000 -> 902.400 (+0.400). All times are in milliseconds.
+
+    change  own before  own after  loops  lines  match      operator         notes
+    +0.400     902.000    902.400  -      -      uncertain  3 small changes  guessed
+
+    guessed: some of these are uncertain, and a wrong guess can hide large changes
+    """
+  expect_report(before, after, report, "--min-change 1")
+}
