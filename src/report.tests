@@ -412,13 +412,17 @@ fn gathered_by_hand(rows: [Printed], min_change: Int) -> List<Printed> {
   small = rows.filter(row => -min_change < row.change < min_change)
   if small.size <= 1 { return copy rows }
 
+  is_guessed = small.any(row => row.verdict.contains("uncertain"))
+  var notes = List<Text>()
+  if is_guessed { notes.push("guessed") }
+  if small.any(row => row.notes.has("estimated")) { notes.push("estimated") }
   sum = Printed {
     change: small.sum(row => row.change),
     before: summed_side(small, row => row.before),
     after: summed_side(small, row => row.after),
-    verdict: "-",
+    verdict: if is_guessed { "uncertain" } else { "-" },
     titles: ["{small.size} small changes"],
-    notes: if small.any(row => row.notes.has("estimated")) { ["estimated"] } else { [] },
+    notes,
   }
 
   (rows.filter(row => not small.has(row)) + [sum]).sorted_by(
