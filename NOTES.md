@@ -1,11 +1,7 @@
 # Notes
 
 ## Open questions about the spec
-- The ticket for `--min-change` doesn't say where the row of small changes goes. It's ranked by its
-  change like any other (rule 4), so many small changes can come first. Should it always be last?
-- Nor does it give that row's notes. It says `estimated` if any of its rows would (rule 8), and has
-  no other note. It shows no match, so it doesn't say that some of its pairs were guesses, and a
-  wrong guess can make two large changes look small. Should uncertain rows be kept out of it?
+None.
 
 ## Rules that must always hold
 1. An operator's own time is its total less its children's totals. A total is the time per loop
@@ -18,8 +14,8 @@
    changes too.
 5. Inserting a step or swapping a join's inputs never makes an old operator look new. Nor does it
    ever put one in doubt by README.md's two last rules, on a pair's neighbors and its tables.
-6. A match that's a guess is marked as uncertain. Certain matches agree on which is above which,
-   except across a reference to a branch that has gained or lost one.
+6. A match that's a guess is marked as uncertain, even in the row of small changes. Certain matches
+   agree on which is above which, unless a branch between them gained or lost a reference.
 7. Bad indentation is refused with its line number, and never read as some other tree.
 8. A reference pays for the loops that it ran. Where that's estimated, the rows say so, and own
    times go no further below zero in all than every split would take them. An operator that

@@ -15,6 +15,7 @@ table Note  | meaning: Str {
   alike     | "the plans' shapes don't tell it from others like it, so loops and times chose"
   moved     | "it has the same name and table, but its inputs or its place changed"
   replaced  | "it has a different name, but reads the same tables"
+  guessed   | "some of these are uncertain, and a wrong guess can hide large changes"
   estimated | "a plan doesn't say how much of a shared subplan it ran"
   negative  | "its children total more than it does, as after rounding or parallel work"
   parallel  | "several processes ran it at once, so its time is their average"
@@ -93,7 +94,7 @@ fn table_of(
         table.push(line)
       }
       :gathered(sum) => {
-        notes: List<Note> = if sum.is_estimated { [:estimated] } else { [] }
+        notes = notes_on_sum(sum)
         notes_used.extend(notes)
         table.push(sum_cells(sum, notes, precision))
       }
@@ -136,6 +137,15 @@ fn notes_on(row: Row, before: Entry?, after: Entry?) -> List<Note> {
   notes
 }
 
+fn notes_on_sum(sum: Sum) -> List<Note> {
+  claim names_of(result) == sum_notes_text(sum)
+
+  var notes = List<Note>()
+  if sum.is_guessed { notes.push(:guessed) }
+  if sum.is_estimated { notes.push(:estimated) }
+  notes
+}
+
 fn cells(
   row: Row,
   before: Entry?,
@@ -162,7 +172,7 @@ fn sum_cells(sum: Sum, notes: [Note], precision: Precision) -> List<Text> {
     sum.after.map(own => nanos.show(own, precision)) else "-",
     "-",
     "-",
-    "-",
+    if sum.is_guessed { "uncertain" } else { "-" },
     "{sum.count.with_commas()} small changes",
     names_of(notes),
   ]

@@ -258,7 +258,7 @@ test "small changes that add up to more than a large one come before it" {
   expect_report(before, after, report, min_change: 1_000_000)
 }
 
-test "a sum says that it holds an estimate, and its rows' other notes aren't explained" {
+test "a sum says that it holds a guess and an estimate, and its rows' other notes aren't explained" {
   before = """
     Append loops=1 time=19
       Read loops=1 time=15
@@ -276,18 +276,26 @@ test "a sum says that it holds an estimate, and its rows' other notes aren't exp
   report = """
     Total: 19.000 -> 38.000 (+19.000). All times are in milliseconds.
 
-     change  own before  own after  loops  lines  match    operator         notes
-    +20.000       8.000     28.000  1      7/3    matched  Scan on a
-     -1.000      11.000     10.000  -      -      -        3 small changes  estimated
+     change  own before  own after  loops  lines  match      operator         notes
+    +20.000       8.000     28.000  1      7/3    matched    Scan on a
+     -1.000      11.000     10.000  -      -      uncertain  3 small changes  guessed, estimated
 
+    guessed: some of these are uncertain, and a wrong guess can hide large changes
     estimated: a plan doesn't say how much of a shared subplan it ran
     """
   expect_report(before, after, report, min_change: 4_000_000)
 }
 
+test "a sum is a guess if its only uncertain row is new or removed" {
+  one = parse("Append loops=1 time=5\n  Scan loops=1 time=5")
+  two = parse("Append loops=1 time=9\n  Scan loops=1 time=9\n  Scan loops=1 time=0")
+  report = if each(true, false) { compare(one, two, 1) } else { compare(two, one, 1) }
+  expect report.contains("  uncertain  2 small changes  guessed\n")
+}
+
 test "a count of small changes has commas" {
   plan = parse("Append loops=1 time=0\n" + "  Scan loops=1 time=0\n".repeat(1_199))
-  expect compare(plan, plan, 1).ends_with("  1,200 small changes\n")
+  expect compare(plan, plan, 1).contains("  1,200 small changes  guessed\n")
 }
 
 // A row as a person would read it off the screen. Each side has a line number and an own time.

@@ -49,9 +49,13 @@ spec fn shows_sum(line: [Text], sum: Sum, precision: Precision) -> Bool {
     and line[2] == (if sum.after is some(now) { written(now, precision) } else { "-" })
     and line[3] == "-"
     and line[4] == "-"
-    and line[5] == "-"
+    and line[5] == (if sum.is_guessed { "uncertain" } else { "-" })
     and line[6] == decimal_with_commas(sum.count) + " small changes"
-    and line[7] == notes_text(none, sum.is_estimated, false, false)
+    and line[7] == sum_notes_text(sum)
+}
+
+spec fn sum_notes_text(sum: Sum) -> [u8] {
+  with_note(with_note("", sum.is_guessed, "guessed"), sum.is_estimated, "estimated")
 }
 
 spec fn shows_times(

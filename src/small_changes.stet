@@ -4,7 +4,14 @@ import ./plan { Plan }
 import ./ranking { Row, own_time }
 
 // What several rows come to. An own time is none if none of them is in that plan.
-pub data Sum { count: Size, change: Nanos, before: Nanos?, after: Nanos?, is_estimated: Bool }
+pub data Sum {
+  count: Size,
+  change: Nanos,
+  before: Nanos?,
+  after: Nanos?,
+  is_guessed: Bool = false,
+  is_estimated: Bool,
+}
 
 // A row of the report.
 pub type ShownRow = single(Row) | gathered(Sum)
@@ -35,6 +42,7 @@ spec fn is_sum_of(sum: Sum, rows: [Row], before: Plan, after: Plan) -> Bool {
     and (sum.after else 0) == rows.sum(row => own_time(after, row.after))
     and (sum.before is none) == rows.all(row => row.before is none)
     and (sum.after is none) == rows.all(row => row.after is none)
+    and sum.is_guessed == rows.any(row => row.doubt is not none)
     and sum.is_estimated == rows.any(row => has_estimate(row, before, after))
 }
 
@@ -118,6 +126,7 @@ fn sum_of(rows: [Row], before: Plan, after: Plan) -> Sum {
   var sum = Sum { count: rows.size, change: 0, before: none, after: none, is_estimated: false }
   for row in rows {
     sum.change += row.change
+    if row.doubt is not none { sum.is_guessed = true }
     if row.before is some(at) {
       sum.before = (sum.before else 0) + before.own[at]
       if before.estimated.has(at) { sum.is_estimated = true }
