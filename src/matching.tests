@@ -181,6 +181,20 @@ test "another way to read a table or to join the same inputs is an uncertain mat
   ) == "1 replaced, 4, new, 2 replaced, removed 3"
 }
 
+test "scans of different tables aren't paired, even if they run the same subplans" {
+  subplans = "\n  @s\n  @t\n@s:\n  Scan on a\n@t:\n  Scan on b"
+  expect origins("Seq Scan on orders" + subplans, each("Seq Scan on archive", "Join") + subplans)
+    == "new, 7, 5, removed 1"
+}
+
+test "an index or a subquery's name isn't one of a join's tables" {
+  name = each("Bitmap Index Scan", "Subquery Scan")
+  expect origins(
+    "Hash Join\n  Scan on a\n    {name} on x\n  Scan on b",
+    "Nested Loop\n  Scan on a\n    {name} on y\n  Scan on b",
+  ) == "1 replaced, 2, new, 4, removed 3"
+}
+
 test "operators with nothing in common aren't paired" {
   expect origins("Join\n  Scan on a\n  Scan on b", "Append\n  Scan on c\n  Scan on d")
     == "new, new, new, removed 1, removed 2, removed 3"

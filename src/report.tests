@@ -166,6 +166,58 @@ test "a step that has left a shared subplan for another table is uncertain" {
     """)
 }
 
+test "a join is replaced by one of the same tables, however near another's time is" {
+  before = """
+    Hash Join loops=1 time=535
+      Hash Join loops=1 time=25
+        Seq Scan on orders loops=1 time=10
+        Seq Scan on customers loops=1 time=10
+      Seq Scan on payments loops=1 time=10
+    """
+  after = """
+    Nested Loop loops=1 time=520
+      Seq Scan on orders loops=1 time=10
+      Seq Scan on customers loops=1 time=10
+    """
+  report = """
+    Total: 535.000 -> 520.000 (-15.000). All times are in milliseconds.
+
+      change  own before  own after  loops  lines  match      operator                  notes
+    -500.000     500.000          -  1      1/-    removed    Hash Join
+    +495.000       5.000    500.000  1      2/1    uncertain  Hash Join -> Nested Loop  replaced
+     -10.000      10.000          -  1      5/-    removed    Seq Scan on payments
+       0.000      10.000     10.000  1      3/2    matched    Seq Scan on orders
+       0.000      10.000     10.000  1      4/3    matched    Seq Scan on customers
+
+    replaced: it has a different name, but reads the same tables
+    """
+  expect_report(before, after, report)
+}
+
+test "joins that share only some of their tables are removed and new" {
+  before = """
+    Merge Join loops=1 time=50
+      Seq Scan on orders loops=1 time=10
+      Seq Scan on customers loops=1 time=10
+    """
+  after = """
+    Hash Join loops=1 time=60
+      Seq Scan on orders loops=1 time=10
+      Seq Scan on payments loops=1 time=15
+    """
+  report = """
+    Total: 50.000 -> 60.000 (+10.000). All times are in milliseconds.
+
+     change  own before  own after  loops  lines  match    operator               notes
+    +35.000           -     35.000  1      -/1    new      Hash Join
+    -30.000      30.000          -  1      1/-    removed  Merge Join
+    +15.000           -     15.000  1      -/3    new      Seq Scan on payments
+    -10.000      10.000          -  1      3/-    removed  Seq Scan on customers
+      0.000      10.000     10.000  1      2/2    matched  Seq Scan on orders
+    """
+  expect_report(before, after, report)
+}
+
 test "an operator that never ran doesn't pay for a subplan that another ran" {
   before = """
     Append loops=1 time=11
