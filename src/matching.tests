@@ -333,6 +333,23 @@ test "no step is matched if the tables below it have all changed" (seed: u64) {
   }
 }
 
+const other_methods: List<Text> = ["Merge", "Loop", "Bitmap Index Scan", "Subquery Scan"]
+
+test "a replaced pair reads the same tables, whatever else has changed" (seed: u64) {
+  var rng = random.new(seed)
+  for _ in 0..plans_per_seed {
+    var (before, after) = rival_edits(edit rng)
+    for _ in 0..rng.below(6) { before.change_method(edit rng, other_methods) }
+    for _ in 0..rng.below(6) { after.change_method(edit rng, other_methods) }
+    for row in rows_by_id(before, after).filter(row => row.doubt == :replaced) {
+      (some(earlier), some(later)) = (row.before, row.after) else continue
+      expect before.table(earlier) == after.table(later)
+      if before.table(earlier) is not none { continue }
+      expect before.real_tables_below(earlier) == after.real_tables_below(later)
+    }
+  }
+}
+
 fn match_without_last_doubts(before: Plan, after: Plan) -> Pairing {
   var pairing = Pairing(before.size(), after.size())
   pair_steps(edit pairing, steps_of(before, after))

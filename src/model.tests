@@ -114,6 +114,22 @@ pub fn Model.tables(self, id: Int) -> Set<Text> {
   tables
 }
 
+pub fn Model.table(self, id: Int) -> Text? {
+  @operators[id].title.cut_text(" on ").1.map(table => Text(table))
+}
+
+// The tables that are read below an operator. An index or a subquery isn't one.
+pub fn Model.real_tables_below(self, id: Int) -> Set<Text> {
+  readers = @ids().filter(other => {
+    name = @operators[other].title.cut_text(" on ").0
+    other != id and @reaches(id, other) and name != "Bitmap Index Scan" and name != "Subquery Scan"
+  })
+
+  Set.of(readers.filter_map(other => @table(other)))
+}
+
+pub fn Model.ids(self) -> List<Int> { List.filled_by(@operators.size, id => Int(id)) }
+
 pub fn Model.reaches(self, from: Int, to: Int) -> Bool {
   from == to or @operators[from].inputs.any(input => @reaches(input.id, to))
 }
@@ -131,6 +147,13 @@ pub fn Model.trade_titles(edit self, edit rng: Rng) {
   (one, other) = (rng.below(@operators.size), rng.below(@operators.size))
   (@operators[one].title, @operators[other].title) =
     (copy @operators[other].title, copy @operators[one].title)
+}
+
+// An operator gets one of these names, and keeps any table.
+pub fn Model.change_method(edit self, edit rng: Rng, methods: [Text]) {
+  id = rng.below(@operators.size)
+  method = methods[rng.below(methods.size)]
+  @operators[id].title = if @table(id) is some(table) { "{method} on {table}" } else { method }
 }
 
 // A subplan may get a name that's new, or one that another had.
