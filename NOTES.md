@@ -26,6 +26,7 @@ None.
     `(actual time=` in it, and is never scaled.
 11. A row that isn't small says just what it says without `--min-change`. Without that option, or
     with 0, no row is small.
+12. A `replaced` pair reads the same tables.
 
 ## Other rules that a user would notice
 - Times are exact, and only a scaled total is rounded. A time that needs more than six decimal
@@ -55,6 +56,8 @@ None.
 - Operators with the same name and table are paired until one plan runs out of them, wherever they
   are. So a Sort that was dropped here and one that was added there are one uncertain row, if they
   differ in the tables below them or in their place among the other certain matches.
+- The tables below a `replaced` join are found by following every reference, and it doesn't matter
+  how often each is read. Joins that have nothing below them with an `on` are never `replaced`.
 - Among like operators, equal own times are paired first. The nearest times then choose who's left
   over, and the others are paired in order of time. If an inserted scan wins that way, or by a tie,
   over an old one that has gained a reference, the steps above the old one can be uncertain too.

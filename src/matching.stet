@@ -1,10 +1,10 @@
 // Pairs the operators of two plans. It makes the certain pairs first, and then guesses at the rest.
 import ./classes { classify, table_marks }
 import ./closest { Candidate, closest_pairs }
-import ./pairing { Doubt, Pairing }
+import ./pairing { Doubt, Pairing, Side }
 import ./plan { Plan }
 import ./steps { Fingerprint, Step, fingerprint_of, marks_above, marks_below, steps_of }
-import ./tables { over_other_tables }
+import ./tables { over_other_tables, table_sets }
 
 pub fn match_plans(before: Plan, after: Plan) -> Pairing {
   steps = steps_of(before, after)
@@ -40,17 +40,28 @@ fn pair_steps(edit pairing: Pairing, steps: [Step]) {
   // These find a table that's read in another way, and a join that's done by another method. A
   // replaced join at the top of a subplan may have only detached inputs, so they count in the end.
   guess(edit pairing, steps, :replaced, at => steps[at].operator.table)
-  guess_joins(edit pairing, steps, tables)
-  guess_joins(edit pairing, steps, marks_below(steps, marks, List.filled(steps.size, false)))
+  all_tables = marks_below(steps, marks, List.filled(steps.size, false))
+  guess_joins(edit pairing, steps, [tables, all_tables])
 
   doubt_changed_tables(edit pairing, steps, is_detached)
   doubt_changed_places(edit pairing, steps, is_detached)
 }
 
-fn guess_joins(edit pairing: Pairing, steps: [Step], tables: [Fingerprint]) {
-  guess(edit pairing, steps, :replaced, at => {
-    if steps[at].input_count > 1 and tables[at] != 0 { some(tables[at]) } else { none }
-  })
+// Pairs joins that have the same tables below them. Those that agree on a hint go first, since an
+// outer join may read no table that an inner one doesn't.
+fn guess_joins(edit pairing: Pairing, steps: [Step], hints: [List<Fingerprint>]) {
+  has_join_left = Side.all.all(side => steps.any(step => {
+    step.side == side and step.is_join() and not pairing.is_paired(side, step.position)
+  }))
+
+  if not has_join_left { return }
+
+  sets = table_sets(steps)
+  for hint in hints + [sets] {
+    guess(edit pairing, steps, :replaced, at => {
+      if steps[at].is_join() and hint[at] != 0 { some((sets[at], hint[at])) } else { none }
+    })
+  }
 }
 
 // The only Sort in each plan needn't be the same Sort. So a pair that has no table of its own is in

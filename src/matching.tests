@@ -195,6 +195,13 @@ test "an index or a subquery's name isn't one of a join's tables" {
   ) == "1 replaced, 2, new, 4, removed 3"
 }
 
+test "a join is replaced however often each plan reads its tables" {
+  expect origins(
+    "Hash Join\n  Scan on a\n  Scan on b",
+    "Nested Loop\n  Scan on a\n  Scan on b\n    Read on a\n    Read on b",
+  ) == "1 replaced, 2, 3, new, new"
+}
+
 test "operators with nothing in common aren't paired" {
   expect origins("Join\n  Scan on a\n  Scan on b", "Append\n  Scan on c\n  Scan on d")
     == "new, new, new, removed 1, removed 2, removed 3"

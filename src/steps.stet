@@ -14,6 +14,8 @@ pub data Step {
   input_count: Size = 0,
 }
 
+pub fn Step.is_join(self) -> Bool { @input_count > 1 and @operator.table is none }
+
 // The earlier plan's steps come first.
 pub fn steps_of(before: Plan, after: Plan) -> List<Step> {
   var steps = List<Step>()

@@ -1,12 +1,27 @@
 // Compares the tables that are below steps, following every reference.
+import splitmix
 import ./reach { Reach, batch_size }
-import ./steps { Step }
+import ./steps { Fingerprint, Step, fingerprint_of }
+
+// For each step, stands for the set of tables that are read at or below it. What a scan of an index
+// or of a subquery names isn't a table, and may come and go with a join's method.
+pub fn table_sets(steps: [Step]) -> List<Fingerprint> {
+  var reach = Reach(steps), sets = List.filled(steps.size, u64(0))
+  readers = readers_by_table(steps, name => name is not "Bitmap Index Scan" | "Subquery Scan")
+  for number, batch in readers.chunks(batch_size) {
+    reach.pass_up(batch, (_, _) => true)
+    salt = fingerprint_of(number)
+    for at in reach.top_down { sets[at] = sets[at] +% splitmix.mix(reach.bits[at] ^ salt) }
+  }
+
+  sets
+}
 
 // Returns the pairs that have tables below both of their steps, but no table below both. The pairs'
 // steps have no tables of their own, and each is in just one pair.
 pub fn over_other_tables(steps: [Step], pairs: [(Size, Size)]) -> List<(Size, Size)> {
   var reach = Reach(steps)
-  readers = readers_by_table(steps)
+  readers = readers_by_table(steps, _ => true)
 
   // allow(slow-guard): It checks each reader once.
   has_tables = reach.callers.reached(readers.join([]))
@@ -32,11 +47,12 @@ pub fn over_other_tables(steps: [Step], pairs: [(Size, Size)]) -> List<(Size, Si
   suspects.filter(((before, _)) => partner[before] is not none)
 }
 
-// For each table, the steps that read it.
-fn readers_by_table(steps: [Step]) -> List<List<Int>> {
+// For each table, the steps that read it and have a name that counts.
+fn readers_by_table(steps: [Step], counts: fn(Str) -> Bool) -> List<List<Int>> {
   var readers = Map<Text, List<Int>>()
   for at, step in steps {
-    if step.operator.table is some(table) { readers.get_or_insert(table, []).push(at) }
+    table = step.operator.table else continue
+    if counts(step.operator.name) { readers.get_or_insert(table, []).push(at) }
   }
 
   readers.values()

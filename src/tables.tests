@@ -19,8 +19,9 @@ fn add_random_plan(edit steps: List<Step>, edit rng: Rng, side: Side) {
   }
 }
 
-test "it finds the same pairs as a set of tables for each step would" (seed: u64) {
-  var rng = random.new(seed), steps = List<Step>()
+// Returns the steps of two plans, and the tables that are at or below each.
+fn random_steps(edit rng: Rng) -> (List<Step>, List<Set<Text>>) {
+  var steps = List<Step>()
   for side in Side.all { add_random_plan(edit steps, edit rng, side) }
   var below = List.filled(steps.size, Set<Text>())
   for at, step in reverse steps {
@@ -28,6 +29,22 @@ test "it finds the same pairs as a set of tables for each step would" (seed: u64
     for caller in step.callers { below[caller] = below[caller].union(below[at]) }
   }
 
+  (steps, below)
+}
+
+test "two steps have the same fingerprint just if they have the same tables" (seed: u64) {
+  var rng = random.new(seed)
+  (steps, below) = random_steps(edit rng)
+  sets = table_sets(steps)
+  named = below.map(tables => tables.keys().sorted())
+  both = Set.of(List.filled_by(steps.size, at => (sets[at], named[at])))
+  expect Set.of(sets).size == both.size and Set.of(named).size == both.size
+  expect every at in 0..steps.size { (sets[at] == 0) == below[at].is_empty() }
+}
+
+test "it finds the same pairs as a set of tables for each step would" (seed: u64) {
+  var rng = random.new(seed)
+  (steps, below) = random_steps(edit rng)
   var partners = List.filled_by(tableless_count, at => Size(plan_size + at))
   if rng.below(2) == 0 { rng.shuffle(edit partners) }
   pairs = List.filled_by(tableless_count, at => (Size(at), partners[at]))
