@@ -34,6 +34,17 @@ fn origins(before_sketch: Str, after_sketch: Str) -> Text {
   found.join(", ")
 }
 
+// The titles of the later operators that are in doubt, in alphabetical order.
+fn doubted(before_sketch: Str, after_sketch: Str) -> List<Text> {
+  after = parse(filled_in(after_sketch))
+  pairing = match_plans(parse(filled_in(before_sketch)), after)
+  List
+    .filled_by(after.size(), at => at)
+    .filter(at => pairing.doubt(:after, at) is not none)
+    .map(at => after.nodes[at].operator.title())
+    .sorted()
+}
+
 test "an inserted step is the only new one, and swapped inputs keep their partners" {
   before = "Join\n  Scan on a\n  Scan on b"
   after = "Join\n  Sort\n    Scan on b\n  Scan on a"
@@ -122,6 +133,33 @@ test "steps that have passed each other in a shared subplan are uncertain" {
     start + "    Sort\n      Aggregate\n        Scan on a",
     start + "    Aggregate\n      Sort\n        Scan on a",
   ) == "1, 3, 6, 8 moved, 7 moved, 9"
+}
+
+test "scans that trade subplans put just their join in doubt, whatever else gains a reference" {
+  (extra, gained) = (each("", "  @y\n"), each("", "  @z\n"))
+  start = "Append\n  @x\n  @x\n  @y\n  @y\n  @z\n"
+  subplans = "@x:\n  Sort\n    Scan on a\n@y:\n  Join\n    Scan on b\n    Scan on c\n@z:\n  Result"
+  traded = "@x:\n  Hash\n    Scan on b\n@y:\n  Join\n    Scan on a\n    Scan on c\n@z:\n  Result"
+  expect doubted(start + extra + subplans, start + extra + gained + traded) == ["Join"]
+}
+
+test "a subplan that keeps its references may have another top, and its callers are uncertain" {
+  before = "Append\n  Loop\n    Scan on a\n    Scan on c\n  Join\n    @s\n    Scan on d\n  @s\n"
+  after = before.replace("on a", "on b")
+  expect doubted(before + "@s:\n  Scan on b", after + "@s:\n  Scan on a") == ["Join", "Loop"]
+}
+
+test "joins that have passed each other across a reference are uncertain" {
+  plan = "Append\n  Upper\n    @s\n    @t\n  @s\n@s:\n  Lower\n    @t\n@t:\n  Scan on a"
+  before = plan.replace("Upper", "Hash Join").replace("Lower", "Merge Join")
+  after = plan.replace("Upper", "Merge Join").replace("Lower", "Hash Join")
+  expect doubted(before, after) == ["Hash Join", "Merge Join"]
+}
+
+test "a join stays certain if one branch has lost its reference and another has gained it" {
+  plan = "Append\n  Limit\n    @s\n  Sort\n    @t\n  Join\n    Scan on c\n    @"
+  subplans = "\n@s:\n  Scan on a\n@t:\n  Scan on b"
+  expect doubted(plan + "s" + subplans, plan + "t" + subplans).is_empty()
 }
 
 test "reordered joins leave the branches below them certain" {

@@ -218,6 +218,52 @@ test "joins that share only some of their tables are removed and new" {
   expect_report(before, after, report)
 }
 
+test "a join is uncertain if its scan has traded places with one in another subplan" {
+  before = """
+    Append loops=1 time=99
+      @x loops=1
+      @x loops=0
+      @y loops=1
+      @y loops=0
+    @x:
+      Sort loops=1 time=9
+        Seq Scan on a loops=1 time=1
+    @y:
+      Nested Loop loops=1 time=9
+        Seq Scan on b loops=1 time=2
+        Seq Scan on c loops=1 time=3
+    """
+  after = """
+    Append loops=1 time=99
+      @x loops=1
+      @x loops=0
+      @y loops=1
+      @y loops=0
+    @x:
+      Hash loops=1 time=9
+        Seq Scan on b loops=1 time=1
+    @y:
+      Nested Loop loops=1 time=9
+        Seq Scan on a loops=1 time=2
+        Seq Scan on c loops=1 time=3
+    """
+  report = """
+    Total: 99.000 -> 99.000 (0.000). All times are in milliseconds.
+
+    change  own before  own after  loops  lines  match      operator       notes
+    +8.000           -      8.000  1      -/7    new        Hash
+    -8.000       8.000          -  1      7/-    removed    Sort
+    +1.000       1.000      2.000  1      8/11   matched    Seq Scan on a
+    -1.000       2.000      1.000  1      11/8   matched    Seq Scan on b
+     0.000      81.000     81.000  1      1/1    matched    Append
+     0.000       4.000      4.000  1      10/10  uncertain  Nested Loop    moved
+     0.000       3.000      3.000  1      12/12  matched    Seq Scan on c
+
+    moved: it has the same name and table, but its inputs or its place changed
+    """
+  expect_report(before, after, report)
+}
+
 test "an operator that never ran doesn't pay for a subplan that another ran" {
   before = """
     Append loops=1 time=11
