@@ -322,6 +322,44 @@ test "whatever has moved, certain matches agree on which of them is above which"
   }
 }
 
+// Checks that what's above a match in the first plan is in the second too, by any route that
+// crosses no branch with another number of references.
+fn expect_places_kept(rows: [Row], first: Model, second: Model) {
+  changed = rows.filter_map(row => {
+    (id, in_second) = (Int(try row.before), row.after.map(other => second.references(other)))
+    if first.references(id) == (in_second else 1) { none } else { id }
+  })
+
+  certain = rows.filter(is_matched).filter_map(row => (try row.before, try row.after))
+  for upper in certain {
+    for lower in certain {
+      if not first.reaches_avoiding(upper.0, lower.0, changed) { continue }
+      expect second.reaches(upper.1, lower.1)
+    }
+  }
+}
+
+test "certain matches only disagree across a branch that gained or lost a reference" (seed: u64) {
+  var rng = random.new(seed)
+  for _ in 0..plans_per_seed {
+    var before = Model.random(edit rng)
+    for id in before.ids() {
+      if rng.below(3) == 0 { before.share_a_branch(edit rng) }
+      before.operators[id].title = before.operators[id].title + " {rng.below(9)}"
+    }
+
+    var after = copy before
+    for _ in 0..=rng.below(3) { after.trade_titles(edit rng) }
+    for _ in 0..rng.below(3) { after.change_method(edit rng, other_methods) }
+    for _ in 0..rng.below(3) { after.insert_step(edit rng) }
+    after.swap_inputs(edit rng)
+    rows = rows_by_id(before, after)
+    expect_places_kept(rows, before, after)
+    turned = rows.map(row => Row { ..row, before: row.after, after: row.before })
+    expect_places_kept(turned, after, before)
+  }
+}
+
 // Two edits of one plan, so each has steps and references that the other lacks.
 fn rival_edits(edit rng: Rng) -> (Model, Model) {
   original = Model.random(edit rng)

@@ -134,6 +134,12 @@ pub fn Model.reaches(self, from: Int, to: Int) -> Bool {
   from == to or @operators[from].inputs.any(input => @reaches(input.id, to))
 }
 
+pub fn Model.reaches_avoiding(self, from: Int, to: Int, avoided: [Int]) -> Bool {
+  from == to or @operators[from].inputs.any(input => {
+    not avoided.has(input.id) and @reaches_avoiding(input.id, to, avoided)
+  })
+}
+
 pub fn Model.is_input(self, id: Int, caller: Int) -> Bool {
   @operators[caller].inputs.any(input => input.id == id)
 }
@@ -188,9 +194,12 @@ fn Model.per_loop(self, id: Int) -> Int {
   (made.own + made.inputs.sum(input => input.loops * @per_loop(input.id))) / made.loops
 }
 
-fn Model.is_shared(self, id: Int) -> Bool {
-  @operators.sum(made => made.inputs.count(input => input.id == id)) > 1
+// The top operator has one, as a branch that's written in place does.
+pub fn Model.references(self, id: Int) -> Int {
+  Int(id == @top) + @operators.sum(made => made.inputs.count(input => input.id == id))
 }
+
+fn Model.is_shared(self, id: Int) -> Bool { @references(id) > 1 }
 
 // A plan's text, and the id of the operator on each line that has one.
 pub data Written { lines: List<Text> = [], ids: Map<Int, Int> = Map() }
