@@ -1,7 +1,10 @@
 # Notes
 
 ## Open questions about the spec
-None.
+- Subplans' names are ignored, so how is "gained or lost a reference" (rule 6) to be read when one
+  branch gains just what another loses? If a join reads `@a` before and `@b` after, the same files
+  could mean that two subplans traded their scans. It's taken for a lost and a gained reference, and
+  the join stays `matched` if it keeps a table. Should it be `moved`?
 
 ## Rules that must always hold
 1. An operator's own time is its total less its children's totals. A total is the time per loop
@@ -53,6 +56,9 @@ None.
   in the two plans, its callers aren't used to tell its operators apart, nor its operators to tell
   them apart. A branch that's written in place has one reference. Other operators that look like the
   branch's first ones may be uncertain too, and so is a caller whose tables have all changed.
+- An operator with another number of references may instead have traded places with a subplan's top.
+  For rule 6, it has gained one only if its plan has more in all, or if it's `matched` and is still
+  above and below all the matches that it was. Losing one is the same, the other way around.
 - Operators with the same name and table are paired until one plan runs out of them, wherever they
   are. So a Sort that was dropped here and one that was added there are one uncertain row, if they
   differ in the tables below them or in their place among the other certain matches.

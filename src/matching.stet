@@ -2,6 +2,7 @@
 import ./classes { classify, table_marks }
 import ./closest { Candidate, closest_pairs }
 import ./pairing { Doubt, Pairing, Side }
+import ./places { misplaced }
 import ./plan { Plan }
 import ./steps { Fingerprint, Step, fingerprint_of, marks_above, marks_below, steps_of }
 import ./tables { over_other_tables, table_sets }
@@ -43,8 +44,12 @@ fn pair_steps(edit pairing: Pairing, steps: [Step]) {
   all_tables = marks_below(steps, marks, List.filled(steps.size, false))
   guess_joins(edit pairing, steps, [tables, all_tables])
 
-  doubt_changed_tables(edit pairing, steps, is_detached)
+  for (before, _) in with_changed_tables(pairing, steps, is_detached) {
+    pairing.doubt_pair(before, :moved)
+  }
+
   doubt_changed_places(edit pairing, steps, is_detached)
+  doubt_changed_subplans(edit pairing, steps)
 }
 
 // Pairs joins that have the same tables below them. Those that agree on a hint go first, since an
@@ -66,7 +71,7 @@ fn guess_joins(edit pairing: Pairing, steps: [Step], hints: [List<Fingerprint>])
 
 // The only Sort in each plan needn't be the same Sort. So a pair that has no table of its own is in
 // doubt unless the paired steps below both sides of it read the same tables.
-fn doubt_changed_tables(edit pairing: Pairing, steps: [Step], is_detached: [Bool]) {
+fn with_changed_tables(pairing: Pairing, steps: [Step], is_detached: [Bool]) -> List<(Size, Size)> {
   var marks = List.filled(steps.size, u64(0)), numbers = Map<Text, Size>()
   for (before, after) in paired_steps(pairing) {
     table = steps[before].operator.table else continue
@@ -77,10 +82,10 @@ fn doubt_changed_tables(edit pairing: Pairing, steps: [Step], is_detached: [Bool
   sources = marks_below(steps, marks, is_detached)
   table_counts = steps.map(step => u64(Int(step.operator.table is not none)))
   tables = marks_below(steps, table_counts, is_detached)
-  for (before, after) in certain_tableless_steps(pairing, steps) {
+  certain_tableless_steps(pairing, steps).filter(((before, after)) => {
     share_no_table = sources[before] == 0 and tables[before] != 0 and tables[after] != 0
-    if sources[before] != sources[after] or share_no_table { pairing.doubt_pair(before, :moved) }
-  }
+    sources[before] != sources[after] or share_no_table
+  })
 }
 
 // If one pair is above another in just one of the plans, there's no telling which of them moved.
@@ -98,6 +103,22 @@ fn doubt_changed_places(edit pairing: Pairing, steps: [Step], is_detached: [Bool
     if below[before] != below[after] or above[before] != above[after] {
       pairing.doubt_pair(before, :moved)
     }
+  }
+}
+
+// The two rules above pass over a detached step, though it may just have moved to another subplan.
+// This applies them in the same order to the pairs that still disagree.
+fn doubt_changed_subplans(edit pairing: Pairing, steps: [Step]) {
+  upper = misplaced(steps, paired_steps(pairing), certain_steps(pairing)).upper
+  if upper.is_empty() { return }
+
+  for (before, after) in with_changed_tables(pairing, steps, List.filled(steps.size, false)) {
+    if upper.has(before) or upper.has(after) { pairing.doubt_pair(before, :moved) }
+  }
+
+  rest = misplaced(steps, paired_steps(pairing), certain_steps(pairing))
+  for (before, after) in certain_steps(pairing) {
+    if rest.has(before) or rest.has(after) { pairing.doubt_pair(before, :moved) }
   }
 }
 
