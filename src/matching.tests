@@ -240,6 +240,43 @@ test "a join is replaced however often each plan reads its tables" {
   ) == "1 replaced, 2, 3, new, new"
 }
 
+// The orders take 500 ms beside the customers, and 10 ms beside the items.
+fn two_joins(first: Str, second: Str) -> Text {
+  "Append\n  {first}\n    Scan on orders loops=1 time=500\n    Scan on customers\n"
+    + "  {second}\n    Scan on orders loops=1 time=10\n    Scan on items"
+}
+
+test "a join that's in doubt doesn't tell the scans below it apart" {
+  expect origins(two_joins("Hash Join", "Merge Join"), two_joins("Merge Join", "Nested Loop"))
+    == "1, 5 moved, 3 alike, 4, new, 6 alike, 7, removed 2"
+}
+
+test "nor does a Hash that has gone along with the join's method" {
+  plan = two_joins("Hash Join", "Nested Loop")
+  traded = two_joins("Nested Loop", "Hash Join")
+  hashed = "    Hash\n      Scan on orders loops=1 time="
+  expect origins(
+    plan.replace("    Scan on orders loops=1 time=500", hashed + "500"),
+    traded.replace("    Scan on orders loops=1 time=10", hashed + "10"),
+  ) == "1, 6 moved, 4 alike, 5, 2 moved, 3 moved, 7 alike, 8"
+}
+
+test "a step still tells scans apart if it stays with its join, whose method has changed" {
+  inputs = "\n  Aggregate\n    Scan on a\n  Scan on a"
+  expect origins("Hash Join" + inputs, "Nested Loop" + inputs) == "1 replaced, 2, 3, 4"
+}
+
+test "a Sort that may have passed an aggregate doesn't cross the scans" {
+  (slow, fast) = ("Scan on a loops=1 time=500", "Scan on a loops=1 time=10")
+  before = "Append\n  Sort\n    Hashed\n      {slow}\n  {fast}"
+  expect origins(before, "Append\n  Grouped\n    Sort\n      {fast}\n  {slow}")
+    == "1, new, 2 moved, 5 alike, 4 alike, removed 3"
+
+  // It casts no doubt on them if their times agree with it.
+  expect origins(before, "Append\n  Grouped\n    Sort\n      {slow}\n  {fast}")
+    == "1, new, 2 moved, 4, 5, removed 3"
+}
+
 test "operators with nothing in common aren't paired" {
   expect origins("Join\n  Scan on a\n  Scan on b", "Append\n  Scan on c\n  Scan on d")
     == "new, new, new, removed 1, removed 2, removed 3"
