@@ -5,6 +5,9 @@
   branch gains just what another loses? If a join reads `@a` before and `@b` after, the same files
   could mean that two subplans traded their scans. It's taken for a lost and a gained reference, and
   the join stays `matched` if it keeps a table. Should it be `moved`?
+- A step that's in doubt mustn't make scans certain, but the two last rules were to change no other
+  row. So a step that only they doubt is set aside just when that changes a partner (rule 13).
+  Should it always be?
 
 ## Rules that must always hold
 1. An operator's own time is its total less its children's totals. A total is the time per loop
@@ -30,6 +33,8 @@
 11. A row that isn't small says just what it says without `--min-change`. Without that option, or
     with 0, no row is small.
 12. A `replaced` pair reads the same tables.
+13. A step that's `moved` or `replaced` never makes like operators certain, except that one that's
+    only doubted by README.md's two last rules may, where that gives nobody another partner.
 
 ## Other rules that a user would notice
 - Times are exact, and only a scaled total is rounded. A time that needs more than six decimal
@@ -66,7 +71,8 @@
   how often each is read. Joins that have nothing below them with an `on` are never `replaced`.
 - Among like operators, equal own times are paired first. The nearest times then choose who's left
   over, and the others are paired in order of time. If an inserted scan wins that way, or by a tie,
-  over an old one that has gained a reference, the steps above the old one can be uncertain too.
+  over an old one that has gained a reference, the steps above the old one can be uncertain too. So
+  can a step above like scans, if an inserted join reads the same tables as an uncertain one.
 - Exact twins, such as two like scans below one join, are uncertain even in identical plans.
 
 ### In PostgreSQL's plans

@@ -10,15 +10,19 @@
 // operators that it wasn't below. That shows as another *route* to the branch from the nearest
 // landmarks above it, whatever the subplan is called and even if it wasn't one before. There's no
 // telling the new route from the old ones, so none of them is used.
+//
+// A class with a suspect in it has no landmarks, since its name may have passed to another step.
 import ./steps { Fingerprint, Step, fingerprint_of, marks_above, marks_below }
 
 // Subplans that refer to each other can double the routes at each level, so the count has to stop.
 const too_many_routes = 1 << 30
 
 // How many members a class has in each plan.
-type Tally { before: Size = 0, after: Size = 0 }
+type Tally { before: Size = 0, after: Size = 0, has_suspect: Bool = false }
 
 fn Tally.is_balanced(self) -> Bool { @before == @after }
+
+fn Tally.has_landmarks(self) -> Bool { @is_balanced() and not @has_suspect }
 
 // A class that's a pair already is left alone, or an edit elsewhere in the plan could part it.
 fn Tally.is_open(self) -> Bool { @before > 0 and @after > 0 and @before + @after > 2 }
@@ -37,15 +41,20 @@ fn Classes.by<K: Key + Copy + Owned>(steps: [Step], key: fn(Size) -> K) -> Class
       :after => classes.tallies[class].after += 1
     }
 
+    if step.is_suspect { classes.tallies[class].has_suspect = true }
     classes.of_step.push(class)
   }
 
   classes
 }
 
-fn Classes.landmarks(self) -> List<Fingerprint> {
-  @of_step.map(class => if @tallies[class].is_balanced() { fingerprint_of(class) } else { 0 })
+fn Classes.marks(self, is_marked: fn(Tally) -> Bool) -> List<Fingerprint> {
+  @of_step.map(class => if is_marked(@tallies[class]) { fingerprint_of(class) } else { 0 })
 }
+
+fn Classes.landmarks(self) -> List<Fingerprint> { @marks(tally => tally.has_landmarks()) }
+
+fn Classes.is_landmark(self, at: Size) -> Bool { @tallies[@of_step[at]].has_landmarks() }
 
 // For each class, whether it may have gained or lost a route. Insertions never take a route away,
 // so if a class has as many in both plans, then so does each of its old members.
@@ -60,7 +69,7 @@ fn Classes.rerouted(self, steps: [Step]) -> List<Bool> {
     class = @of_step[at]
     gained[class] += if step.side == :after { routes - 1 } else { 1 - routes }
     if routes == too_many_routes { rerouted[class] = true }
-    if not @tallies[class].is_balanced() { routes_through[at] = routes }
+    if not @tallies[class].has_landmarks() { routes_through[at] = routes }
   }
 
   List.filled_by(@tallies.size, class => rerouted[class] or gained[class] != 0)
@@ -69,7 +78,7 @@ fn Classes.rerouted(self, steps: [Step]) -> List<Bool> {
 // For each step, whether to part it from its callers. Only landmarks are, since parting an inserted
 // step from its callers would cut off its inputs in just one of the plans.
 fn Classes.detached(self, rerouted: [Bool]) -> List<Bool> {
-  @of_step.map(class => rerouted[class] and @tallies[class].is_balanced())
+  @of_step.map(class => rerouted[class] and @tallies[class].has_landmarks())
 }
 
 fn Classes.split(self, steps: [Step], surroundings: fn(Size) -> Fingerprint) -> Classes {
@@ -90,22 +99,39 @@ fn Classes.split_by_above(self, steps: [Step]) -> Classes {
   @split(steps, at => if rerouted[@of_step[at]] { 0 } else { above[at] })
 }
 
-// Returns each step's class, and whether it's detached. `tables` is from `table_marks`.
-pub fn classify(steps: [Step], tables: [Fingerprint]) -> (List<Size>, List<Bool>) {
+// Each list has an item for each step.
+pub data Shapes {
+  classes: List<Size>,
+  is_detached: List<Bool>,
+  is_relied_on: List<Bool>,  // It was a landmark when a class was split.
+}
+
+// `tables` is from `table_marks`.
+pub fn classify(steps: [Step], tables: [Fingerprint]) -> Shapes {
   // Tables go first, since they stay the same through most changes of plan.
   var classes = Classes.by(steps, at => steps[at].operator.title()).split_by_below(steps, tables)
+  var is_relied_on = List.filled(steps.size, false)
   loop {
-    count = classes.tallies.size
-    classes = classes.split_by_below(steps, classes.landmarks()).split_by_above(steps)
-    if classes.tallies.size == count { break }
+    by_below = classes.split_by_below(steps, classes.landmarks())
+    by_both = by_below.split_by_above(steps)
+    if by_both.tallies.size == classes.tallies.size { break }
+    for at, edit is_used in is_relied_on {
+      if classes.is_landmark(at) or by_below.is_landmark(at) { is_used = true }
+    }
+
+    classes = by_both
   }
 
-  (classes.of_step, classes.detached(classes.rerouted(steps)))
+  // A suspect's references can change too, and that says no more about its callers.
+  rerouted = classes.rerouted(steps)
+  is_detached =
+    classes.of_step.map(class => rerouted[class] and classes.tallies[class].is_balanced())
+  Shapes { classes: classes.of_step, is_detached, is_relied_on }
 }
 
 // Marks each step with its table, if both plans read that table equally often.
 pub fn table_marks(steps: [Step]) -> List<Fingerprint> {
-  var marks = Classes.by(steps, at => steps[at].operator.table).landmarks()
+  var marks = Classes.by(steps, at => steps[at].operator.table).marks(tally => tally.is_balanced())
   for at, step in steps {
     if step.operator.table is none { marks[at] = 0 }
   }

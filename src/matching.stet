@@ -1,10 +1,13 @@
 // Pairs the operators of two plans. It makes the certain pairs first, and then guesses at the rest.
-import ./classes { classify, table_marks }
+import ./classes { Shapes, classify, table_marks }
 import ./closest { Candidate, closest_pairs }
+import ./methods { crossed_by_methods }
 import ./pairing { Doubt, Pairing, Side }
 import ./places { misplaced }
 import ./plan { Plan }
-import ./steps { Fingerprint, Step, fingerprint_of, marks_above, marks_below, steps_of }
+import ./steps {
+  Fingerprint, Step, all_marks_below, fingerprint_of, marks_above, marks_below, steps_of,
+}
 import ./tables { over_other_tables, table_sets }
 
 pub fn match_plans(before: Plan, after: Plan) -> Pairing {
@@ -13,18 +16,62 @@ pub fn match_plans(before: Plan, after: Plan) -> Pairing {
   pair_steps(edit pairing, steps)
 
   // These come last, since a pair that's in doubt no longer puts others in doubt.
+  doubt_changed_surroundings(edit pairing, steps)
+  pairing
+}
+
+fn doubt_changed_surroundings(edit pairing: Pairing, steps: [Step]) {
   doubt_changed_neighbors(edit pairing, steps)
   for (earlier, _) in over_other_tables(steps, certain_tableless_steps(pairing, steps)) {
     pairing.doubt_pair(earlier, :moved)
   }
-
-  pairing
 }
 
-fn pair_steps(edit pairing: Pairing, steps: [Step]) {
-  titles = steps.map(step => step.operator.title())
+// `pairing` starts with no pairs.
+fn pair_steps(edit pairing: Pairing, take steps: List<Step>) {
+  var second_opinion = copy pairing
+  is_relied_on = pair_without_suspects(edit pairing, edit steps)
+  if not is_relied_on.has(true) { return }
+
+  // The last doubts are slighter, and change no other row unless it'd get another partner.
+  var doubted = copy pairing
+  doubt_changed_surroundings(edit doubted, steps)
+  if not add_suspects(edit steps, doubted, is_relied_on) { return }
+  _ = pair_without_suspects(edit second_opinion, edit steps)
+  if second_opinion.forward != pairing.forward { pairing = second_opinion }
+}
+
+// A step that told others apart may turn out to be in doubt itself, and then this starts again
+// without it. Returns whether each step was relied on in the end.
+fn pair_without_suspects(edit pairing: Pairing, edit steps: [Step]) -> List<Bool> {
   marks = table_marks(steps)
-  (classes, is_detached) = classify(steps, marks)
+  var shapes = classify(steps, marks)
+  pair_by_shapes(edit pairing, steps, marks, shapes)
+  while add_suspects(edit steps, pairing, shapes.is_relied_on) {
+    earlier = replace(edit shapes, classify(steps, marks))
+    if shapes.classes == earlier.classes { break }
+    pairing = Pairing(pairing.forward.size, pairing.backward.size)
+    pair_by_shapes(edit pairing, steps, marks, shapes)
+  }
+
+  shapes.is_relied_on
+}
+
+// Returns whether any suspect was relied on. Such a one is new, so the tries come to an end.
+fn add_suspects(edit steps: [Step], pairing: Pairing, is_relied_on: [Bool]) -> Bool {
+  var was_misled = false
+  for at, edit step in steps {
+    if not pairing.has_changed(step.side, step.position) { continue }
+    step.is_suspect = true
+    if is_relied_on[at] { was_misled = true }
+  }
+
+  was_misled
+}
+
+fn pair_by_shapes(edit pairing: Pairing, steps: [Step], marks: [Fingerprint], shapes: Shapes) {
+  titles = steps.map(step => step.operator.title())
+  (classes, is_detached) = (shapes.classes, shapes.is_detached)
   tables = marks_below(steps, marks, is_detached)
 
   for _, group in unpaired_groups(pairing, steps, at => some(classes[at])) {
@@ -41,15 +88,16 @@ fn pair_steps(edit pairing: Pairing, steps: [Step]) {
   // These find a table that's read in another way, and a join that's done by another method. A
   // replaced join at the top of a subplan may have only detached inputs, so they count in the end.
   guess(edit pairing, steps, :replaced, at => steps[at].operator.table)
-  all_tables = marks_below(steps, marks, List.filled(steps.size, false))
-  guess_joins(edit pairing, steps, [tables, all_tables])
+  guess_joins(edit pairing, steps, [tables, all_marks_below(steps, marks)])
 
+  doubt_suspects(edit pairing, steps)
   for (before, _) in with_changed_tables(pairing, steps, is_detached) {
     pairing.doubt_pair(before, :moved)
   }
 
   doubt_changed_places(edit pairing, steps, is_detached)
   doubt_changed_subplans(edit pairing, steps)
+  doubt_changed_methods(edit pairing, steps)
 }
 
 // Pairs joins that have the same tables below them. Those that agree on a hint go first, since an
@@ -69,9 +117,35 @@ fn guess_joins(edit pairing: Pairing, steps: [Step], hints: [List<Fingerprint>])
   }
 }
 
+// A suspect stays in doubt, even if what cast the doubt on it is only a guess now.
+fn doubt_suspects(edit pairing: Pairing, steps: [Step]) {
+  for step in steps {
+    if step.is_suspect and not pairing.has_changed(step.side, step.position) {
+      pairing.set_doubt(step.side, step.position, :moved)
+    }
+  }
+
+  for (before, after) in paired_steps(pairing) {
+    if pairing.doubt(:before, before) != pairing.doubt(:after, steps[after].position) {
+      pairing.doubt_pair(before, :moved)
+    }
+  }
+}
+
 // The only Sort in each plan needn't be the same Sort. So a pair that has no table of its own is in
 // doubt unless the paired steps below both sides of it read the same tables.
 fn with_changed_tables(pairing: Pairing, steps: [Step], is_detached: [Bool]) -> List<(Size, Size)> {
+  sources = marks_below(steps, source_marks(pairing, steps), is_detached)
+  table_counts = steps.map(step => u64(Int(step.operator.table is not none)))
+  tables = marks_below(steps, table_counts, is_detached)
+  certain_tableless_steps(pairing, steps).filter(((before, after)) => {
+    share_no_table = sources[before] == 0 and tables[before] != 0 and tables[after] != 0
+    sources[before] != sources[after] or share_no_table
+  })
+}
+
+// Marks each paired step with its table.
+fn source_marks(pairing: Pairing, steps: [Step]) -> List<Fingerprint> {
   var marks = List.filled(steps.size, u64(0)), numbers = Map<Text, Size>()
   for (before, after) in paired_steps(pairing) {
     table = steps[before].operator.table else continue
@@ -79,13 +153,7 @@ fn with_changed_tables(pairing: Pairing, steps: [Step], is_detached: [Bool]) -> 
     marks[after] = marks[before]
   }
 
-  sources = marks_below(steps, marks, is_detached)
-  table_counts = steps.map(step => u64(Int(step.operator.table is not none)))
-  tables = marks_below(steps, table_counts, is_detached)
-  certain_tableless_steps(pairing, steps).filter(((before, after)) => {
-    share_no_table = sources[before] == 0 and tables[before] != 0 and tables[after] != 0
-    sources[before] != sources[after] or share_no_table
-  })
+  marks
 }
 
 // If one pair is above another in just one of the plans, there's no telling which of them moved.
@@ -119,6 +187,19 @@ fn doubt_changed_subplans(edit pairing: Pairing, steps: [Step]) {
   rest = misplaced(steps, paired_steps(pairing), certain_steps(pairing))
   for (before, after) in certain_steps(pairing) {
     if rest.has(before) or rest.has(after) { pairing.doubt_pair(before, :moved) }
+  }
+}
+
+// Two joins that trade methods look like two that trade inputs, and so do the steps that they
+// bring.
+fn doubt_changed_methods(edit pairing: Pairing, steps: [Step]) {
+  sources = all_marks_below(steps, source_marks(pairing, steps))
+  pairs = paired_steps(pairing).filter(((before, _)) => {
+    steps[before].operator.table is none and not pairing.has_changed(:before, before)
+  })
+
+  for (before, _) in crossed_by_methods(pairing, steps, pairs, sources) {
+    pairing.doubt_pair(before, :moved)
   }
 }
 

@@ -52,3 +52,8 @@ pub fn Pairing.doubt_pair(edit self, before: Size, doubt: Doubt) {
 }
 
 pub fn Pairing.doubt(self, side: Side, at: Size) -> Doubt? { @doubts.get((side, at)) }
+
+// Whether its place or its name may have changed. One that's only like others has kept both.
+pub fn Pairing.has_changed(self, side: Side, at: Size) -> Bool {
+  @doubt(side, at) is some(:moved | :replaced)
+}

@@ -12,6 +12,7 @@ pub data Step {
   own: Nanos,
   callers: List<Size>,  // These are in the list of steps, and come before this one.
   input_count: Size = 0,
+  is_suspect: Bool = false,  // An earlier try at pairing found that it had moved or been replaced.
 }
 
 pub fn Step.is_join(self) -> Bool { @input_count > 1 and @operator.table is none }
@@ -49,6 +50,11 @@ pub fn marks_below(steps: [Step], marks: [Fingerprint], is_detached: [Bool]) -> 
   }
 
   below
+}
+
+// The same, following every reference.
+pub fn all_marks_below(steps: [Step], marks: [Fingerprint]) -> List<Fingerprint> {
+  marks_below(steps, marks, List.filled(steps.size, false))
 }
 
 // For each step, combines the marks of all that run it, directly or not.
