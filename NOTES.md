@@ -90,3 +90,6 @@ The rules above on how names, subplans and indentation are written are for our o
 - Below several Gathers, a total is scaled and rounded for each, from the nearest outward. A
   reference to an InitPlan passes to the outermost one whose input doesn't have that InitPlan.
 - An operator that never ran has the note `parallel` too, if it's in an input that's scaled.
+- An alias is compared without its quotes, and loses just one ending. A table's own name loses none,
+  so `t_1` with no alias goes with `t_1_1`. A scan in our own format has no alias of any kind.
+- A step with no table is `moved` if the scans below it that aliases picked out have changed.

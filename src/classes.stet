@@ -1,10 +1,10 @@
 // Sorts the operators of both plans into classes, by shape alone, so that each can only correspond
 // to one in its own class.
 //
-// It starts with a class for each name and table, and splits them by the *landmarks* that are below
-// and above each operator. A landmark is a member of a class that's the same size in both plans. An
-// inserted step makes its class larger on one side, so it's never a landmark. So neither an
-// insertion nor a swap can put an operator in a different class from its old self.
+// It starts with a class for each name, table and telling alias, and splits them by the *landmarks*
+// that are below and above each operator. A landmark is a member of a class that's the same size in
+// both plans. An inserted step makes its class larger on one side, so it's never a landmark. So
+// neither an insertion nor a swap can put an operator in a different class from its old self.
 //
 // An inserted step may also bring a new reference to an old branch, which puts that branch below
 // operators that it wasn't below. That shows as another *route* to the branch from the nearest
@@ -109,7 +109,7 @@ pub data Shapes {
 // `tables` is from `table_marks`.
 pub fn classify(steps: [Step], tables: [Fingerprint]) -> Shapes {
   // Tables go first, since they stay the same through most changes of plan.
-  var classes = Classes.by(steps, at => steps[at].operator.title()).split_by_below(steps, tables)
+  var classes = Classes.by(steps, at => steps[at].label()).split_by_below(steps, tables)
   var is_relied_on = List.filled(steps.size, false)
   loop {
     by_below = classes.split_by_below(steps, classes.landmarks())

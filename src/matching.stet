@@ -144,12 +144,14 @@ fn with_changed_tables(pairing: Pairing, steps: [Step], is_detached: [Bool]) -> 
   })
 }
 
-// Marks each paired step with its table.
+// Marks each paired step with its table. One that an alias picks out counts as another table, so a
+// Hash that has passed to another scan is in doubt, and the scans aren't.
 fn source_marks(pairing: Pairing, steps: [Step]) -> List<Fingerprint> {
-  var marks = List.filled(steps.size, u64(0)), numbers = Map<Text, Size>()
+  var marks = List.filled(steps.size, u64(0)), numbers = Map<(Text, Text?), Size>()
   for (before, after) in paired_steps(pairing) {
     table = steps[before].operator.table else continue
-    marks[before] = fingerprint_of(numbers.get_or_insert(table, numbers.size))
+    marks[before] =
+      fingerprint_of(numbers.get_or_insert((table, steps[before].alias), numbers.size))
     marks[after] = marks[before]
   }
 

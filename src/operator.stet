@@ -7,6 +7,7 @@ pub data Operator {
   line: Int,
   name: Text,
   table: Text?,
+  alias: Text? = none,    // What a PostgreSQL query calls the table. It's only used for matching.
   loops: Loops,           // These cover the whole run, and not one loop of the parent.
   per_loop: Elapsed,      // This includes the operator's children.
   scaled: Total? = none,  // The time that was waited for it, if several processes ran it at once.

@@ -12,8 +12,12 @@ pub data Step {
   own: Nanos,
   callers: List<Size>,  // These are in the list of steps, and come before this one.
   input_count: Size = 0,
+  alias: Text? = none,       // It has its operator's, if that picks it out from like scans.
   is_suspect: Bool = false,  // An earlier try at pairing found that it had moved or been replaced.
 }
+
+// Steps that differ in this can be told apart without looking at any others.
+pub fn Step.label(self) -> (Text, Text?) { (@operator.title(), @alias) }
 
 pub fn Step.is_join(self) -> Bool { @input_count > 1 and @operator.table is none }
 
@@ -22,7 +26,28 @@ pub fn steps_of(before: Plan, after: Plan) -> List<Step> {
   var steps = List<Step>()
   add_steps(edit steps, before, :before)
   add_steps(edit steps, after, :after)
+  keep_telling_aliases(edit steps)
   steps
+}
+
+// Among scans with one name and table, an alias picks out two if they alone have it, one in each
+// plan. If there are no others, they're a pair without it.
+fn keep_telling_aliases(edit steps: [Step]) {
+  var by_title = Map<Text, List<Size>>()
+  for at, step in steps {
+    if step.operator.table is not none {
+      by_title.get_or_insert(step.operator.title(), []).push(at)
+    }
+  }
+
+  for _, scans in by_title {
+    if scans.size <= 2 { continue }
+    for alias, holders in scans.group_by(at => copy steps[at].operator.alias) {
+      if holders is [first, second] and steps[first].side != steps[second].side {
+        for at in holders { steps[at].alias = alias }
+      }
+    }
+  }
 }
 
 fn add_steps(edit steps: List<Step>, plan: Plan, side: Side) {

@@ -89,17 +89,30 @@ fn read_named(text: Str, from: Size, line: Int) -> Named {
   check_line_end(text)
   (title, timing) = cut_timing(trim_blanks(text[column..])) else fail Problem.no_timing
   if has_timing(outside(`"`, title)) { fail Problem.joined_lines }
-  words = words_of(without_costs(title))
+  words = split_outside_quotes(without_costs(title), ' ')
   name = words[..words.find("on") else words.size]
   if name.is_empty() { fail Problem.no_name }
   if words.size == name.size + 1 { fail Problem.no_table }
   table: Text? = words.get(name.size + 1).map(word => Text(word))
+  alias = table.map(written => alias_of(written, words.get(name.size + 2)))
 
   loops = timing.loops.parse_digits(10) else fail Problem.bad_loops
   per_loop = nanos.read(timing.per_loop) else fail Problem.bad_time
   if per_loop.checked_mul(loops) is none { fail Problem.total_too_long }
-  Named { operator: Operator { line, name: name.join(" "), table, loops, per_loop }, column }
+  Named { operator: Operator { line, name: name.join(" "), table, alias, loops, per_loop }, column }
 }
+
+// PostgreSQL leaves out an alias that's the table's name, and numbers one that's used again. It
+// adds quotes only where they're needed, so `"order"` is followed by `order_1`.
+fn alias_of(table: Str, written: Str?) -> Text {
+  alias = written else return without_quotes(split_outside_quotes(table, '.').last() else table)
+  name = without_quotes(alias)
+  (stem, some(ending)) = name.cut_last('_') else return name
+  is_numbered = not stem.is_empty() and ending.parse_digits(10) is not none
+  if is_numbered { stem } else { name }
+}
+
+pub fn without_quotes(name: Str) -> Str { name.strip_prefix(`"`)?.strip_suffix(`"`) else name }
 
 type Timing { per_loop: Str, loops: Str }
 
@@ -145,17 +158,17 @@ fn cut_parentheses(text: Str) -> (Str, Str)? {
   (before, inside)
 }
 
-// Splits a title at the spaces that are outside double quotes.
-fn words_of(title: Str) -> List<Str> {
-  var words = List<Str>(), start = 0, is_quoted = false
-  for at, byte in title.bytes {
+// Splits a text at the separators that are outside double quotes, and drops the empty parts.
+fn split_outside_quotes(text: Str, separator: u8) -> List<Str> {
+  var parts = List<Str>(), start = 0, is_quoted = false
+  for at, byte in text.bytes {
     if byte == '"' { is_quoted = not is_quoted }
-    if byte == ' ' and not is_quoted {
-      words.push(title[start..at])
+    if byte == separator and not is_quoted {
+      parts.push(text[start..at])
       start = at + 1
     }
   }
 
-  words.push(title[start..])
-  words.filter(word => not word.is_empty())
+  parts.push(text[start..])
+  parts.filter(found => not found.is_empty())
 }

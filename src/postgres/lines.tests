@@ -15,10 +15,11 @@ fn name_and_table(title: Str) -> (Text, Text?) {
 test "an operator has columns, a name, a table, loops and the second of its times" {
   costs = each("", " (cost=0.00..9.50 rows=1 width=8) ")
   end = each("", " \r", "\u{a0}\u{200b}")
-  operator = Operator { line: 7, name: "Seq Scan", table: "orders", loops: 3, per_loop: 1_500_000 }
+  scan = Operator { line: 7, name: "Seq Scan", table: "orders", loops: 3, per_loop: 1_500_000 }
   expect read_line("   ->  Seq Scan on orders o {costs}{timing}{end}", 7)
-    == :arrow(3, Named { operator, column: 7 })
-  expect read_top(" Seq Scan on orders {costs}{timing}{end}", 7) == Named { operator, column: 1 }
+    == :arrow(3, Named { operator: Operator { ..scan, alias: "o" }, column: 7 })
+  expect read_top(" Seq Scan on orders {costs}{timing}{end}", 7)
+    == Named { operator: Operator { ..scan, alias: "orders" }, column: 1 }
 }
 
 test "an operator that was never executed has no loops" {
@@ -35,6 +36,20 @@ test "the name has its index, and the table its schema and quotes but no alias" 
   expect name_and_table(`Seq Scan on "a (never executed)"`) == ("Seq Scan", `"a (never executed)"`)
   expect name_and_table("Custom Scan (Columnar) on t") == ("Custom Scan (Columnar)", "t")
   expect name_and_table("Custom Scan (Columnar)") == ("Custom Scan (Columnar)", none)
+}
+
+test "an alias has no quotes or number at its end, and is the table's name if it's left out" {
+  (written, alias) = each(
+    ("shop.t_1", "t_1"),
+    (`"a.b"."c.d"`, "c.d"),
+    ("t_1 t_1_20", "t_1"),
+    (`t "An alias_1"`, "An alias"),
+    ("t e_", "e_"),
+    ("t e_1x", "e_1x"),
+    ("t _1", "_1"),
+  )
+
+  expect read_top("Scan on {written} {timing}", 1).operator.alias == alias
 }
 
 test "an operator with no timing is refused" {

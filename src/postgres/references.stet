@@ -1,6 +1,6 @@
 // Works out who ran each CTE and InitPlan. PostgreSQL often lists one under another operator.
 import ../problem { Refusal }
-import ./lines { trim_blanks }
+import ./lines { trim_blanks, without_quotes }
 import ./listing { Listing }
 import ./mentions { mentions }
 
@@ -79,7 +79,4 @@ fn Subplans.nearest_cte(self, name: Str, scan: Size, listing: Listing) -> Size? 
 }
 
 // Returns a name as a label gives it, with no quotes, and no blanks at either end.
-fn unquoted(name: Str) -> Text {
-  inside = name.strip_prefix(`"`)?.strip_suffix(`"`) else name
-  trim_blanks(inside).replace(`""`, `"`)
-}
+fn unquoted(name: Str) -> Text { trim_blanks(without_quotes(name)).replace(`""`, `"`) }
