@@ -131,7 +131,7 @@ pub fn classify(steps: [Step], tables: [Fingerprint]) -> Shapes {
 
 // Marks each step with its table, if both plans read that table equally often.
 pub fn table_marks(steps: [Step]) -> List<Fingerprint> {
-  var marks = Classes.by(steps, at => steps[at].operator.table).marks(tally => tally.is_balanced())
+  var marks = Classes.by(steps, at => steps[at].table).marks(tally => tally.is_balanced())
   for at, step in steps {
     if step.operator.table is none { marks[at] = 0 }
   }

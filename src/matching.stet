@@ -29,32 +29,33 @@ fn doubt_changed_surroundings(edit pairing: Pairing, steps: [Step]) {
 
 // `pairing` starts with no pairs.
 fn pair_steps(edit pairing: Pairing, take steps: List<Step>) {
-  var second_opinion = copy pairing
-  is_relied_on = pair_without_suspects(edit pairing, edit steps)
-  if not is_relied_on.has(true) { return }
-
-  // The last doubts are slighter, and change no other row unless it'd get another partner.
-  var doubted = copy pairing
-  doubt_changed_surroundings(edit doubted, steps)
-  if not add_suspects(edit steps, doubted, is_relied_on) { return }
-  _ = pair_without_suspects(edit second_opinion, edit steps)
-  if second_opinion.forward != pairing.forward { pairing = second_opinion }
-}
-
-// A step that told others apart may turn out to be in doubt itself, and then this starts again
-// without it. Returns whether each step was relied on in the end.
-fn pair_without_suspects(edit pairing: Pairing, edit steps: [Step]) -> List<Bool> {
   marks = table_marks(steps)
   var shapes = classify(steps, marks)
   pair_by_shapes(edit pairing, steps, marks, shapes)
+  pair_without_suspects(edit pairing, edit steps, marks, edit shapes)
+  if not shapes.is_relied_on.has(true) { return }
+
+  // The last doubts are slighter, and change no other row unless it'd get another partner.
+  var stricter = copy pairing
+  doubt_changed_surroundings(edit stricter, steps)
+  pair_without_suspects(edit stricter, edit steps, marks, edit shapes)
+  if stricter.forward != pairing.forward { pairing = stricter }
+}
+
+// A step that told others apart may turn out to be in doubt itself, and then this starts again
+// without it.
+fn pair_without_suspects(
+  edit pairing: Pairing,
+  edit steps: [Step],
+  marks: [Fingerprint],
+  edit shapes: Shapes,
+) {
   while add_suspects(edit steps, pairing, shapes.is_relied_on) {
     earlier = replace(edit shapes, classify(steps, marks))
-    if shapes.classes == earlier.classes { break }
+    if shapes.classes == earlier.classes { return }
     pairing = Pairing(pairing.forward.size, pairing.backward.size)
     pair_by_shapes(edit pairing, steps, marks, shapes)
   }
-
-  shapes.is_relied_on
 }
 
 // Returns whether any suspect was relied on. Such a one is new, so the tries come to an end.
@@ -70,7 +71,6 @@ fn add_suspects(edit steps: [Step], pairing: Pairing, is_relied_on: [Bool]) -> B
 }
 
 fn pair_by_shapes(edit pairing: Pairing, steps: [Step], marks: [Fingerprint], shapes: Shapes) {
-  titles = steps.map(step => step.operator.title())
   (classes, is_detached) = (shapes.classes, shapes.is_detached)
   tables = marks_below(steps, marks, is_detached)
 
@@ -82,12 +82,12 @@ fn pair_by_shapes(edit pairing: Pairing, steps: [Step], marks: [Fingerprint], sh
 
   guess(edit pairing, steps, :alike, at => some((classes[at], steps[at].operator.loops)))
   guess(edit pairing, steps, :alike, at => some(classes[at]))
-  guess(edit pairing, steps, :moved, at => some((titles[at], tables[at])))
-  guess(edit pairing, steps, :moved, at => some(titles[at]))
+  guess(edit pairing, steps, :moved, at => some((steps[at].title, tables[at])))
+  guess(edit pairing, steps, :moved, at => some(steps[at].title))
 
   // These find a table that's read in another way, and a join that's done by another method. A
   // replaced join at the top of a subplan may have only detached inputs, so they count in the end.
-  guess(edit pairing, steps, :replaced, at => steps[at].operator.table)
+  guess(edit pairing, steps, :replaced, at => steps[at].table)
   guess_joins(edit pairing, steps, [tables, all_marks_below(steps, marks)])
 
   doubt_suspects(edit pairing, steps)
@@ -147,11 +147,10 @@ fn with_changed_tables(pairing: Pairing, steps: [Step], is_detached: [Bool]) -> 
 // Marks each paired step with its table. One that an alias picks out counts as another table, so a
 // Hash that has passed to another scan is in doubt, and the scans aren't.
 fn source_marks(pairing: Pairing, steps: [Step]) -> List<Fingerprint> {
-  var marks = List.filled(steps.size, u64(0)), numbers = Map<(Text, Text?), Size>()
+  var marks = List.filled(steps.size, u64(0))
   for (before, after) in paired_steps(pairing) {
-    table = steps[before].operator.table else continue
-    marks[before] =
-      fingerprint_of(numbers.get_or_insert((table, steps[before].alias), numbers.size))
+    table = steps[before].table else continue
+    marks[before] = fingerprint_of(steps[before].alias else table)
     marks[after] = marks[before]
   }
 

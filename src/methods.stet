@@ -66,7 +66,7 @@ fn left_their_joins(
 // For each step, counts the scans below it that look like no other in their plan.
 fn lone_scans_below(steps: [Step]) -> List<u64> {
   keys = steps.map(step => (step.side, step.label()))
-  var counts = Map<(Side, (Text, Text?)), Int>()
+  var counts = Map<(Side, Size), Int>()
   for key in keys { counts.increment(key) }
   all_marks_below(steps, List.filled_by(steps.size, at => {
     u64(Int(steps[at].operator.table is not none and counts.get(keys[at]) == 1))

@@ -1,14 +1,32 @@
 // Compares the tables that are below steps, following every reference.
 import splitmix
+import ./pairing { Side }
 import ./reach { Reach, batch_size }
-import ./steps { Fingerprint, Step, fingerprint_of }
+import ./steps { Fingerprint, Step, all_marks_below, fingerprint_of }
 
 // For each step, stands for the set of tables that are read at or below it. What a scan of an index
 // or of a subquery names isn't a table, and may come and go with a join's method.
 pub fn table_sets(steps: [Step]) -> List<Fingerprint> {
-  var reach = Reach(steps), sets = List.filled(steps.size, u64(0))
+  var has_one_route = List<Bool>()
+  for step in steps {
+    has_one_route.push(step.callers.size <= 1 and step.callers.all(caller => has_one_route[caller]))
+  }
+
+  // Adding up marks is quicker, and will do for a table that no step can reach twice.
+  var marks = List.filled(steps.size, u64(0)), repeated = List<List<Int>>()
   readers = readers_by_table(steps, name => name is not "Bitmap Index Scan" | "Subquery Scan")
-  for number, batch in readers.chunks(batch_size) {
+  for number, group in readers {
+    is_read_once = Side.all.all(side => group.count(at => steps[at].side == side) <= 1)
+    if is_read_once and group.all(at => has_one_route[at]) {
+      for at in group { marks[at] = fingerprint_of(number) }
+    } else {
+      repeated.push(group)
+    }
+  }
+
+  var reach = Reach(steps), sets = all_marks_below(steps, marks)
+  for at, mark in marks { sets[at] = sets[at] +% mark }
+  for number, batch in repeated.chunks(batch_size) {
     reach.pass_up(batch, (_, _) => true)
     salt = fingerprint_of(number)
     for at in reach.top_down { sets[at] = sets[at] +% splitmix.mix(reach.bits[at] ^ salt) }
@@ -49,9 +67,9 @@ pub fn over_other_tables(steps: [Step], pairs: [(Size, Size)]) -> List<(Size, Si
 
 // For each table, the steps that read it and have a name that counts.
 fn readers_by_table(steps: [Step], counts: fn(Str) -> Bool) -> List<List<Int>> {
-  var readers = Map<Text, List<Int>>()
+  var readers = Map<Size, List<Int>>()
   for at, step in steps {
-    table = step.operator.table else continue
+    table = step.table else continue
     if counts(step.operator.name) { readers.get_or_insert(table, []).push(at) }
   }
 

@@ -1,6 +1,5 @@
 import random { Rng }
 import ./operator { Operator }
-import ./pairing { Side }
 
 // With so many scans and tables, the search takes several batches.
 const tableless_count = 100
@@ -11,11 +10,12 @@ const table_count = 250
 fn add_random_plan(edit steps: List<Step>, edit rng: Rng, side: Side) {
   top = steps.size
   for position in 0..plan_size {
-    table: Text? = if position < tableless_count { none } else { "t{rng.below(table_count)}" }
-    operator = Operator { line: position + 1, name: "Step", table, loops: 1, per_loop: 0 }
+    table: Size? = if position < tableless_count { none } else { rng.below(table_count) }
+    written: Text? = table.map(number => "t{number}")
+    operator = Operator { line: position + 1, name: "Step", table: written, loops: 1, per_loop: 0 }
     caller_count = if position == 0 { 0 } else { 1 + Int(rng.below(4) == 0) }
     callers = List.filled_by(caller_count, _ => Size(top + rng.below(position)))
-    steps.push(Step { side, position, operator, own: 0, callers })
+    steps.push(Step { side, position, operator, title: table_count, table, own: 0, callers })
   }
 }
 
