@@ -96,3 +96,34 @@ done
 grep -Eq ' uncertain +Limit +moved$' out || { echo "left_chain: $(grep Limit out)"; exit 1; }
 matched=$(grep -c ' matched ' out)
 [ "$matched" = 100001 ] || { echo "left_chain: $matched of 100001 operators are matched"; exit 1; }
+
+# Every join of a long chain changes method, and so has to be found by the tables below it.
+for later in 0 1; do
+  awk -v later=$later 'BEGIN {
+    fields = " loops=1 time=0"
+    print "Append" fields "\n  @s1\n  @s1"
+    for (i = 1; i <= 50000; i++) {
+      print "@s" i ":\n  " (later ? "Loop" : "Join") fields "\n    Scan on t" i fields
+      print i < 50000 ? "    @s" (i + 1) : "    Result" fields
+    }
+  }' > "new_methods.$later"
+done
+
+"$PROGRAM" new_methods.0 new_methods.1 > out
+replaced=$(grep -Ec ' ([0-9]+)/\1 .* replaced$' out)
+[ "$replaced" = 50000 ] || { echo "new_methods: $replaced of 50000 joins are replaced"; exit 1; }
+
+# Each join trades methods with its neighbor, and they all read one table. No time changes.
+for later in 0 1; do
+  awk -v later=$later 'BEGIN {
+    print "Append loops=1 time=600000"
+    for (i = 0; i < 33334; i++) {
+      fields = " loops=1 time=" i / 1000
+      print "  Join " (later ? i + 1 - i % 2 * 2 : i) fields "\n    Scan on orders" fields
+      print "    Scan on t" i " loops=1 time=0"
+    }
+  }' > "traded.$later"
+done
+
+"$PROGRAM" --min-change 0.001 traded.0 traded.1 > out
+sed -n 4p out | grep -q ' uncertain  100,003 small changes  guessed$' || { head -5 out; exit 1; }

@@ -50,3 +50,10 @@ check_shape init_plans 50002 25001 'BEGIN {
   op(2, "Parallel Append", 25000, 2)
   for (i = 0; i < 25000; i++) { op(8, "Seq Scan on p" i, 1, 2); line(14, "Filter: ($0 = $" i ")") }
 }'
+
+# Each scan has an alias of its own, so none is a guess.
+check_shape aliases 100001 0 'BEGIN {
+  op(0, "Append", 100000, 1)
+  for (i = 0; i < 100000; i++) op(2, "Seq Scan on t a" i, 1, 1)
+}'
+if grep -m 1 uncertain out; then echo "aliases: a scan is uncertain"; exit 1; fi
