@@ -1,5 +1,7 @@
 # Reviews
 
+Bugs 1 to 5 below have since been fixed, and the owner has settled cases 3 and 11.
+
 ## 2027-01-06, at d444e4d
 
 Two bugs. Each is a wrong `matched` in a plan with a shared subplan.
