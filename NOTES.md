@@ -1,14 +1,5 @@
 # Notes
 
-## Open questions about the spec
-- Subplans' names are ignored, so how is "gained or lost a reference" (rule 6) to be read when one
-  branch gains just what another loses? If a join reads `@a` before and `@b` after, the same files
-  could mean that two subplans traded their scans. It's taken for a lost and a gained reference, and
-  the join stays `matched` if it keeps a table. Should it be `moved`?
-- A step that's in doubt mustn't make scans certain, but the two last rules were to change no other
-  row. So a step that only they doubt is set aside just when that changes a partner (rule 13).
-  Should it always be?
-
 ## Rules that must always hold
 1. An operator's own time is its total less its children's totals. A total is the time per loop
    multiplied by the loops, except that PostgreSQL's parallel work is scaled to the Gather's loops.
@@ -16,25 +7,21 @@
    many places refer to a subplan, and with CTEs, InitPlans and workers too.
 3. Every operator of both plans is in the report exactly once, in its own row or in the row of small
    changes. So the changes that are shown add up to the change in the whole query's time.
-4. The biggest change in own time comes first, whatever its sign. That goes for the row of small
+4. In either format, each operator is read below its true parent, or the file is refused with a line
+   number. Bad indentation is never read as some other tree.
+5. The biggest change in own time comes first, whatever its sign. That goes for the row of small
    changes too.
-5. Inserting a step or swapping a join's inputs never makes an old operator look new. Nor does it
-   ever put one in doubt by README.md's two last rules, on a pair's neighbors and its tables.
-6. A match that's a guess is marked as uncertain, even in the row of small changes. Certain matches
-   agree on which is above which, unless a branch between them gained or lost a reference.
-7. Bad indentation is refused with its line number, and never read as some other tree.
-8. A reference pays for the loops that it ran. Where that's estimated, the rows say so, and own
-   times go no further below zero in all than every split would take them. An operator that
-   never ran pays for none of the loops that are left out, if one that ran leaves them out too.
-9. Every operator in a PostgreSQL plan is in exactly one row, below its true parent, or the file is
-   refused with a line number.
-10. A plan that's valid in our own format is read that way, even if its first operator has
-    `(actual time=` in it, and is never scaled.
-11. A row that isn't small says just what it says without `--min-change`. Without that option, or
-    with 0, no row is small.
-12. A `replaced` pair reads the same tables.
-13. A step that's `moved` or `replaced` never makes like operators certain, except that one that's
-    only doubted by README.md's two last rules may, where that gives nobody another partner.
+6. Inserting a step or swapping a join's inputs never makes an old operator look new, and never puts
+   one in doubt by the neighbor rule or the disjoint-tables rule.
+7. A match that's a guess is marked as uncertain, even in the row of small changes. So a step that's
+   `moved` or `replaced` never makes like operators certain. The one exception is a step that only
+   the neighbor rule or the disjoint-tables rule doubts, where that gives nobody another partner.
+8. Certain matches agree on which is above which, unless a branch between them gained or lost a
+   reference.
+9. A `replaced` pair reads the same tables.
+10. A reference pays for the loops that it ran. Where that's estimated, the rows say so, and own
+    times go no further below zero in all than every split would take them. An operator that never
+    ran pays for none of the loops that are left out, if one that ran leaves them out too.
 
 ## Other rules that a user would notice
 - Times are exact, and only a scaled total is rounded. A time that needs more than six decimal
@@ -43,7 +30,7 @@
 - If an operator's children total more than it does, as after rounding or parallel work, its own
   time is shown below zero, with the note `negative`.
 - The report shows three decimal places, or six if any own time needs them. Unchanged operators are
-  listed too, and a slowdown comes before a speedup of the same size.
+  listed too.
 - The row of small changes comes after any other row with the very same change.
 - An estimate is in whole microseconds, unless its subplans' or callers' times are finer. The odd
   ones go to the callers with the most room, and among equals to those that come first. So swapping
@@ -57,12 +44,12 @@
   indentation. So is an accent with no letter, or a private or unassigned character.
 - Subplans may come before or after the main plan, and may refer to each other. One that's unknown,
   repeated, unused or circular is refused, and so is one whose references' loops don't add up.
-- Renaming a subplan changes nothing in the report. If a branch has a different number of references
-  in the two plans, its callers aren't used to tell its operators apart, nor its operators to tell
-  them apart. A branch that's written in place has one reference. Other operators that look like the
-  branch's first ones may be uncertain too, and so is a caller whose tables have all changed.
+- If a branch has a different number of references in the two plans, its callers aren't used to tell
+  its operators apart, nor its operators to tell them apart. A branch that's written in place has
+  one reference. Other operators that look like the branch's first ones may be uncertain too, and so
+  is a caller whose tables have all changed.
 - An operator with another number of references may instead have traded places with a subplan's top.
-  For rule 6, it has gained one only if its plan has more in all, or if it's `matched` and is still
+  For rule 8, it has gained one only if its plan has more in all, or if it's `matched` and is still
   above and below all the matches that it was. Losing one is the same, the other way around.
 - Operators with the same name and table are paired until one plan runs out of them, wherever they
   are. So a Sort that was dropped here and one that was added there are one uncertain row, if they
