@@ -1,6 +1,7 @@
 // These tests run the real main on a simulated machine.
 import tasks
-import server/scenarios { CommandResult, run_command, start_command, write_file }
+import server/scenarios { CommandResult, run_command, start_command }
+import ./helpers { expect_refusal }
 import ./parse { parse }
 import ./report
 
@@ -37,13 +38,6 @@ test "bad indentation in either plan is refused with the file and the line" with
   })
 }
 
-fn expect_refusal(before: Str, after: Str, message: Str) {
-  write_file("before.plan", before)
-  write_file("after.plan", after)
-  expect run_command("before.plan after.plan")
-    == CommandResult { exit_code: 1, stderr: "plandiff: {message}\n" }
-}
-
 test "a tree whose branches are drawn is refused" with scenarios {
   plain = """
     Hash Join loops=1 time=100
@@ -59,19 +53,15 @@ test "a tree whose branches are drawn is refused" with scenarios {
     """
   with_corner = plain.replace("    Seq Scan", "  └─ Seq Scan")
   problem = "bad indentation: indent with spaces alone, and don't draw the branches"
-  with_tool(() => {
-    expect_refusal(with_bars, plain, "before.plan: line 2: {problem}")
-    expect_refusal(plain, with_corner, "after.plan: line 3: {problem}")
-  })
+  expect_refusal(with_bars, plain, "before.plan: line 2: {problem}")
+  expect_refusal(plain, with_corner, "after.plan: line 3: {problem}")
 }
 
 test "an operator after a comment that ends in a CR alone is refused" with scenarios {
-  with_tool(
-    () => expect_refusal(
-      "Sort loops=1 time=50\n# saved today\r  Seq Scan on orders loops=1 time=40\n",
-      "Sort loops=1 time=50\r\n  Seq Scan on orders loops=1 time=40\r\n",
-      "before.plan: line 2: there's text after a CR: end each line with LF or CR LF",
-    )
+  expect_refusal(
+    "Sort loops=1 time=50\n# saved today\r  Seq Scan on orders loops=1 time=40\n",
+    "Sort loops=1 time=50\r\n  Seq Scan on orders loops=1 time=40\r\n",
+    "before.plan: line 2: there's text after a CR: end each line with LF or CR LF",
   )
 }
 

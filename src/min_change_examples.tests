@@ -1,17 +1,6 @@
 // What the command prints with --min-change.
-import server/scenarios { CommandResult, run_command }
-import ./main
-
-fn expect_result(arguments: Str, before: Str, after: Str, expected: CommandResult) {
-  files = [("before.plan", "{before}\n"), ("after.plan", "{after}\n")]
-  scenarios.run(main.main, autostart: false, files: files.map(x => (x.0, x.1.bytes)), () => {
-    expect run_command(arguments) == expected
-  })
-}
-
-fn expect_report(arguments: Str, before: Str, after: Str, report: Str) {
-  expect_result(arguments, before, after, CommandResult { stdout: "{report}\n" })
-}
+import server/scenarios { CommandResult }
+import ./helpers { expect_report, expect_result }
 
 test "small changes are gathered into one row" with scenarios {
   before = """
@@ -35,7 +24,7 @@ test "small changes are gathered into one row" with scenarios {
     +40.000       5.000     45.000  1      3/3    matched  Seq Scan on sales_2
      +0.300      16.000     16.300  -      -      -        4 small changes
     """
-  expect_report("--min-change 1 before.plan after.plan", before, after, report)
+  expect_report(before, after, report, "--min-change 1")
 }
 
 test "a change of exactly the minimum isn't small, and the option may come last" with scenarios {
@@ -61,7 +50,8 @@ test "a change of exactly the minimum isn't small, and the option may come last"
     -0.500      10.000      9.500  1      2/2    matched  Seq Scan on sales_1
     +0.001      21.000     21.001  -      -      -        3 small changes
     """
-  expect_report("before.plan after.plan --min-change 0.5", before, after, report)
+  arguments = "before.plan after.plan --min-change 0.5"
+  expect_result(before, after, arguments, CommandResult { stdout: "{report}\n" })
 }
 
 test "a single small row is shown as it is" with scenarios {
@@ -83,7 +73,7 @@ test "a single small row is shown as it is" with scenarios {
     +3.000       1.000      4.000  1      1/1    matched  Append
     +0.250       5.000      5.250  1      3/3    matched  Seq Scan on sales_2
     """
-  expect_report("--min-change 1 before.plan after.plan", before, after, report)
+  expect_report(before, after, report, "--min-change 1")
 }
 
 test "a sum of new rows has no own time before" with scenarios {
@@ -105,7 +95,7 @@ test "a sum of new rows has no own time before" with scenarios {
         +3.000       2.000      5.000  1      1/3    matched  Aggregate
         +0.500           -      0.500  -      -      -        2 small changes
     """
-  expect_report("--min-change 2 before.plan after.plan", before, after, report)
+  expect_report(before, after, report, "--min-change 2")
 }
 
 test "times keep the decimal places that the gathered rows needed" with scenarios {
@@ -125,7 +115,7 @@ test "times keep the decimal places that the gathered rows needed" with scenario
        change  own before  own after  loops  lines  match  operator         notes
     -0.100000    3.000000   2.900000  -      -      -      3 small changes
     """
-  expect_report("--min-change 100 before.plan after.plan", before, after, report)
+  expect_report(before, after, report, "--min-change 100")
 }
 
 test "a minimum of 0 changes nothing" with scenarios {
@@ -147,7 +137,7 @@ test "a minimum of 0 changes nothing" with scenarios {
      0.000       5.000      5.000  1      2/2    matched  Seq Scan on sales_1
      0.000       5.000      5.000  1      3/3    matched  Seq Scan on sales_2
     """
-  expect_report("--min-change 0 before.plan after.plan", before, after, report)
+  expect_report(before, after, report, "--min-change 0")
 }
 
 test "the minimum may be written in any way that time= may" with scenarios {
@@ -161,7 +151,7 @@ test "the minimum may be written in any way that time= may" with scenarios {
     +1.500000    1.000000   2.500000  1      3/3    matched  C
     +1.499999    2.000000   3.499999  -      -      -        2 small changes
     """
-  expect_report("--min-change {minimum} before.plan after.plan", before, after, report)
+  expect_report(before, after, report, "--min-change {minimum}")
 }
 
 test "any other minimum is a wrong command line" with scenarios {
@@ -170,7 +160,7 @@ test "any other minimum is a wrong command line" with scenarios {
   stderr = "plandiff: --min-change {rule} (see --help)\n"
   plan = "A loops=1 time=1"
   arguments = "--min-change{option} before.plan after.plan"
-  expect_result(arguments, plan, plan, CommandResult { exit_code: 2, stderr })
+  expect_result(plan, plan, arguments, CommandResult { exit_code: 2, stderr })
 }
 
 test "unchanged scans show no change when their joins trade methods" with scenarios {
@@ -200,7 +190,7 @@ test "unchanged scans show no change when their joins trade methods" with scenar
 
     guessed: some of these are uncertain, and a wrong guess can hide large changes
     """
-  expect_report("--min-change 1 before.plan after.plan", before, after, report)
+  expect_report(before, after, report, "--min-change 1")
 }
 
 test "nor do they if one of the joins is in a shared subplan" with scenarios {
@@ -232,5 +222,5 @@ test "nor do they if one of the joins is in a shared subplan" with scenarios {
 
     guessed: some of these are uncertain, and a wrong guess can hide large changes
     """
-  expect_report("--min-change 1 before.plan after.plan", before, after, report)
+  expect_report(before, after, report, "--min-change 1")
 }

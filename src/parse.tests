@@ -1,14 +1,10 @@
 import random
+import ./helpers { indent_of, parent_of, refusal }
 import ./model { Model }
 import ./problem { Refusal }
 
 fn callers(text: Str) -> List<List<Int>> {
   parse(text).nodes.map(node => node.calls.map(call => Int(call.caller)))
-}
-
-fn refusal(text: Str) -> Refusal? {
-  _ = parse(text) catch e { return e }
-  none
 }
 
 // Gives each operator some loops and a time.
@@ -76,16 +72,9 @@ test "bad indentation around a subplan is refused with its line number" {
     == Refusal { line: 2, problem: :empty_subplan }
 }
 
-fn indent_of(line: Str) -> Int { line.size - line.trim_start().size }
-
 fn is_heading(line: Str) -> Bool { line.ends_with(":") }
 
 fn is_reference(line: Str) -> Bool { line.has('@') and not is_heading(line) }
-
-// The nearest line above that's indented less.
-fn parent_of(lines: [Text], at: Size) -> Size? {
-  lines[..at].find_last_where(line => indent_of(line) < indent_of(lines[at]))
-}
 
 // The README's rules of indentation, for a plan whose subplans come last.
 fn is_badly_indented(lines: [Text], at: Size) -> Bool {

@@ -1,3 +1,4 @@
+import ./helpers { refusal }
 import ./parse { parse }
 import ./problem { Refusal }
 import ./report
@@ -5,11 +6,6 @@ import ./report
 // Gives each line that ends in `*` a timing.
 fn timed(lines: [Str]) -> Text {
   lines.map(line => "{line}\n".replace("*\n", " (actual time=0..1 rows=1 loops=1)\n")).join("")
-}
-
-fn refusal(lines: [Str]) -> Refusal? {
-  _ = parse(timed(lines)) catch e { return e }
-  none
 }
 
 // Each operator's line and its callers' lines, in the file's order.
@@ -42,28 +38,29 @@ test "psql's heading, comments and blank lines are counted, and Windows files ar
 
 test "any other arrow is bad indentation" {
   arrow = "{" ".repeat(each(0, 1, 3, 4, 6, 7, 9, 14))}->  C*"
-  expect refusal(["A*", "  ->  B*", arrow]) == Refusal { line: 3, problem: :misplaced }
+  expect refusal(timed(["A*", "  ->  B*", arrow])) == Refusal { line: 3, problem: :misplaced }
 }
 
 test "an arrow can't go below an operator whose branch has ended, or be the top line" {
-  expect refusal(["A*", "  ->  B*", "        ->  C*", "  ->  D*", "              ->  E*"])
+  expect refusal(timed(["A*", "  ->  B*", "        ->  C*", "  ->  D*", "              ->  E*"]))
     == Refusal { line: 5, problem: :misplaced }
-  expect refusal(["QUERY PLAN", "  ->  A*"]) == Refusal { line: 2, problem: :misplaced }
+  expect refusal(timed(["QUERY PLAN", "  ->  A*"])) == Refusal { line: 2, problem: :misplaced }
 }
 
 test "a second plan in the file is refused" {
-  expect refusal(["QUERY PLAN", "---", " A*", "(1 row)", "", "QUERY PLAN", "---", " B*"])
+  expect refusal(timed(["QUERY PLAN", "---", " A*", "(1 row)", "", "QUERY PLAN", "---", " B*"]))
     == Refusal { line: 8, problem: :no_arrow }
 }
 
 test "a plan without timings is known for PostgreSQL's, and refused" {
   top = each("A  (cost=0.00..1.00 rows=1 width=8)", "A (actual rows=1 loops=1)")
-  expect refusal(["QUERY PLAN", "---", top]) == Refusal { line: 3, problem: :no_timing }
+  expect refusal(timed(["QUERY PLAN", "---", top])) == Refusal { line: 3, problem: :no_timing }
 }
 
 test "the rules on encoding and line ends cover the lines before the plan, and the top one" {
-  expect refusal(["QUERY PLAN", "# x\ry", "A*"]) == Refusal { line: 2, problem: :text_after_cr }
-  expect refusal(["QUERY PLAN\r---\rA*"]) == Refusal { line: 1, problem: :text_after_cr }
+  expect refusal(timed(["QUERY PLAN", "# x\ry", "A*"]))
+    == Refusal { line: 2, problem: :text_after_cr }
+  expect refusal(timed(["QUERY PLAN\r---\rA*"])) == Refusal { line: 1, problem: :text_after_cr }
   expect parse(concat(["QUERY PLAN\n#", [0xff], "\n", timed(["A*"])])) fails Refusal {
     line: 2,
     problem: :not_utf8,
@@ -93,29 +90,29 @@ test "a label gets no row, and if nothing refers to it, its operator is a child"
 
 test "a label has exactly one operator" {
   label = "  {each_label()}"
-  expect refusal(["A*", label, each("", "  ->  B*", "  SubPlan 2", "    Filter: x")])
+  expect refusal(timed(["A*", label, each("", "  ->  B*", "  SubPlan 2", "    Filter: x")]))
     == Refusal { line: 2, problem: :empty_label }
-  expect refusal(["A*", label, "    ->  B*", "    ->  C*"])
+  expect refusal(timed(["A*", label, "    ->  B*", "    ->  C*"]))
     == Refusal { line: 4, problem: :misplaced }
 }
 
 test "a label or its arrow in any other column is bad indentation" {
   label = each_label()
-  expect refusal(["A*", "{" ".repeat(each(0, 1, 3, 4))}{label}", "    ->  B*"])
+  expect refusal(timed(["A*", "{" ".repeat(each(0, 1, 3, 4))}{label}", "    ->  B*"]))
     == Refusal { line: 2, problem: :misplaced }
-  expect refusal(["A*", "  {label}", each("   ->  B*", "     ->  B*", "    SubPlan 2")])
+  expect refusal(timed(["A*", "  {label}", each("   ->  B*", "     ->  B*", "    SubPlan 2")]))
     == Refusal { line: 3, problem: :misplaced }
-  expect refusal(["A*", " {each("\t", "\u{a0}", "\u{200b} ")}{label}", "    ->  B*"])
+  expect refusal(timed(["A*", " {each("\t", "\u{a0}", "\u{200b} ")}{label}", "    ->  B*"]))
     == Refusal { line: 2, problem: :not_spaces }
 }
 
 test "a label ends the branch before it, so an arrow that lines up with that one is to blame" {
-  expect refusal(["A*", "  ->  B*", "  SubPlan 1", "        ->  C*"])
+  expect refusal(timed(["A*", "  ->  B*", "  SubPlan 1", "        ->  C*"]))
     == Refusal { line: 4, problem: :misplaced }
 }
 
 test "a CTE Scan that has lost its arrow isn't taken for a label" {
-  expect refusal(["A*", "  CTE Scan on c*", "    ->  B*"])
+  expect refusal(timed(["A*", "  CTE Scan on c*", "    ->  B*"]))
     == Refusal { line: 2, problem: :no_arrow }
 }
 
@@ -152,10 +149,16 @@ test "of the CTEs that one operator lists with one name, each hides those before
 }
 
 test "a scan is refused if its CTE is missing, in another branch or around it" {
-  expect refusal(["A*", "  ->  CTE Scan on c*"]) == Refusal { line: 2, problem: :unknown_cte }
-  expect refusal(["A*", "  ->  B*", "        CTE c", "          ->  C*", "  ->  CTE Scan on c*"])
-    == Refusal { line: 5, problem: :unknown_cte }
-  expect refusal(["A*", "  CTE c", "    ->  CTE Scan on c*"])
+  expect refusal(timed(["A*", "  ->  CTE Scan on c*"]))
+    == Refusal { line: 2, problem: :unknown_cte }
+  expect refusal(timed([
+    "A*",
+    "  ->  B*",
+    "        CTE c",
+    "          ->  C*",
+    "  ->  CTE Scan on c*",
+  ])) == Refusal { line: 5, problem: :unknown_cte }
+  expect refusal(timed(["A*", "  CTE c", "    ->  CTE Scan on c*"]))
     == Refusal { line: 3, problem: :unknown_cte }
 }
 
@@ -165,8 +168,13 @@ test "a recursive CTE's work table isn't a reference" {
 }
 
 test "CTEs that scan each other are refused" {
-  expect refusal(["A*", "  CTE c", "    ->  CTE Scan on d*", "  CTE d", "    ->  CTE Scan on c*"])
-    == Refusal { line: 2, problem: :circular_subplan }
+  expect refusal(timed([
+    "A*",
+    "  CTE c",
+    "    ->  CTE Scan on d*",
+    "  CTE d",
+    "    ->  CTE Scan on c*",
+  ])) == Refusal { line: 2, problem: :circular_subplan }
 }
 
 // The scan in d is of the outer c, but the text can't say so.
@@ -181,7 +189,7 @@ test "CTEs that seem to scan each other, as an inner WITH reuses a name, are ref
     "        CTE c",
     "          ->  CTE Scan on d*",
   ]
-  expect refusal(lines) == Refusal { line: 7, problem: :circular_subplan }
+  expect refusal(timed(lines)) == Refusal { line: 7, problem: :circular_subplan }
 }
 
 test "a scan that never ran pays nothing for a CTE that another ran" {
@@ -245,7 +253,7 @@ test "a reference passes through one Gather to the next" {
 test "InitPlans that name each other are refused" {
   first = ["  InitPlan 1 (returns $0)", "    ->  B*", "          Filter: (a = $1)"]
   second = ["  InitPlan 2 (returns $1)", "    ->  C*", "          Filter: (a = $0)"]
-  expect refusal(["A*"] + first + second) == Refusal { line: 2, problem: :circular_subplan }
+  expect refusal(timed(["A*"] + first + second)) == Refusal { line: 2, problem: :circular_subplan }
 }
 
 // In microseconds, and in the file's order. It's none for an operator that isn't scaled.

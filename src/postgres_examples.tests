@@ -1,21 +1,6 @@
 // Whole plans from PostgreSQL, and what the command prints for them.
-import server/scenarios { CommandResult, run_command }
-import ./main
-
-fn expect_result(before: Str, after: Str, expected: CommandResult, options: Str = "") {
-  files = [("before.txt", "{before}\n"), ("after.txt", "{after}\n")]
-  scenarios.run(main.main, autostart: false, files: files.map(x => (x.0, x.1.bytes)), () => {
-    expect run_command("{options} before.txt after.txt") == expected
-  })
-}
-
-fn expect_report(before: Str, after: Str, report: Str, options: Str = "") {
-  expect_result(before, after, CommandResult { stdout: "{report}\n" }, options)
-}
-
-fn expect_refusal(before: Str, after: Str, message: Str) {
-  expect_result(before, after, CommandResult { exit_code: 1, stderr: "plandiff: {message}\n" })
-}
+import server/scenarios
+import ./helpers { expect_refusal, expect_report }
 
 test "two plans are read as psql prints them, and their small changes can be gathered"
     with scenarios {
@@ -138,7 +123,7 @@ test "two plans are read as psql prints them, and their small changes can be gat
 
     replaced: it has a different name, but reads the same tables
     """
-  expect_report(before, after, short_report, options: "--min-change 1")
+  expect_report(before, after, short_report, "--min-change 1")
 }
 
 test "the two files may differ in format" with scenarios {
@@ -187,7 +172,7 @@ test "an arrow in the wrong column is refused" with scenarios {
   expect_refusal(
     before,
     after,
-    "after.txt: line 5: bad indentation: arrows and labels go two columns right of a parent's name",
+    "after.plan: line 5: bad indentation: arrows and labels go two columns right of a parent's name",
   )
 }
 
@@ -210,7 +195,7 @@ test "a plan from EXPLAIN without ANALYZE is refused" with scenarios {
   expect_refusal(
     before,
     after,
-    "before.txt: line 3: the operator has no timing: use EXPLAIN ANALYZE with timing on",
+    "before.plan: line 3: the operator has no timing: use EXPLAIN ANALYZE with timing on",
   )
 }
 
@@ -404,7 +389,7 @@ test "two operators that share a line are refused" with scenarios {
       ->  Sort (actual time=0.010..590.000 rows=1 loops=1)        ->  Seq Scan on orders (actual time=0.010..40.000 rows=1 loops=1)
     """
   problem = "an operator needs a line of its own, and a line break may have been lost"
-  expect_refusal(before, after, "after.txt: line 2: {problem}")
+  expect_refusal(before, after, "after.plan: line 2: {problem}")
 }
 
 test "the row of small changes says that twins in it were guessed at" with scenarios {

@@ -1,5 +1,6 @@
 // Makes up PostgreSQL plans, and checks the reader against a slow model of README.md's rules.
 import random { Rng }
+import ./helpers { indent_of, parent_of, refusal }
 import ./parse { parse }
 import ./problem { Refusal }
 
@@ -187,11 +188,6 @@ fn expect_as_modeled(sample: Sample, written: Written) {
   }
 }
 
-fn refusal(text: Str) -> Refusal? {
-  _ = parse(text) catch e { return e }
-  none
-}
-
 test "each operator is read once, with the callers, total and own time that the rules give" (
   seed: u64,
 ) {
@@ -202,21 +198,17 @@ test "each operator is read once, with the callers, total and own time that the 
   }
 }
 
-fn column_of(line: Str) -> Int { line.size - line.trim_start().size }
-
 fn is_label(line: Str) -> Bool { not line.contains("(actual") and not line.contains("(never") }
 
 // The nearest line above that starts further left, or else the top line.
-fn drawn_parent(lines: [Text], at: Size) -> Size {
-  lines[..at].find_last_where(line => column_of(line) < column_of(lines[at])) else 0
-}
+fn drawn_parent(lines: [Text], at: Size) -> Size { parent_of(lines, at) else 0 }
 
 // The first line to blame, in a plan with no heading and no details.
 fn first_fault(lines: [Text]) -> Size? {
   for at in 1..lines.size {
     parent = drawn_parent(lines, at)
     arrow_size = if lines[parent].contains("->") { 4 } else { 0 }
-    if column_of(lines[at]) != column_of(lines[parent]) + arrow_size + 2 { return at }
+    if indent_of(lines[at]) != indent_of(lines[parent]) + arrow_size + 2 { return at }
     if is_label(lines[parent]) and (is_label(lines[at]) or parent != at - 1) { return at }
     if is_label(lines[at - 1]) and parent != at - 1 { return at - 1 }
   }
@@ -233,7 +225,7 @@ test "with a line shifted, a plan is read as it's drawn or refused where it goes
     lines.retain(line => not ["Filter:", "QUERY PLAN", "--"].any(word => line.contains(word)))
     lines = lines.map(line => line.replace("CTE Scan", "Scan"))
     shifted = rng.below(lines.size)
-    column = max(column_of(lines[shifted]) + rng.below(17) - 8, 0)
+    column = max(indent_of(lines[shifted]) + rng.below(17) - 8, 0)
     lines[shifted] = " ".repeat(column) + lines[shifted].trim_start()
     text = lines.join("\n")
     if first_fault(lines) is some(at) {

@@ -1,12 +1,10 @@
 import random { Rng }
+import server/scenarios
+import ./helpers { expect_report }
 import ./model { Model }
 import ./parse { parse }
 
-fn expect_report(before: Str, after: Str, expected: Str, min_change: Elapsed = 0) {
-  expect compare(parse(before), parse(after), min_change) == "{expected}\n"
-}
-
-test "each operator has a row, with its own times, loops and lines" {
+test "each operator has a row, with its own times, loops and lines" with scenarios {
   before = """
     Join loops=1 time=30
       Scan on a loops=1 time=4
@@ -31,7 +29,7 @@ test "each operator has a row, with its own times, loops and lines" {
     """)
 }
 
-test "guesses, estimates and negative times are marked and explained" {
+test "guesses, estimates and negative times are marked and explained" with scenarios {
   before = """
     Append loops=1 time=19
       Read loops=1 time=15
@@ -61,7 +59,7 @@ test "guesses, estimates and negative times are marked and explained" {
     """)
 }
 
-test "an operator over other data is marked and explained" {
+test "an operator over other data is marked and explained" with scenarios {
   before = "Sort loops=1 time=3\n  Scan on a loops=1 time=2"
   expect_report(
     before,
@@ -79,7 +77,7 @@ test "an operator over other data is marked and explained" {
   )
 }
 
-test "a Sort of groups isn't taken for certain to be a Sort of every row" {
+test "a Sort of groups isn't taken for certain to be a Sort of every row" with scenarios {
   before = """
     Sort loops=1 time=52
       HashAggregate loops=1 time=50
@@ -103,7 +101,8 @@ test "a Sort of groups isn't taken for certain to be a Sort of every row" {
     """)
 }
 
-test "a Sort that has passed a changed aggregate leaves the steps around them certain" {
+test "a Sort that has passed a changed aggregate leaves the steps around them certain"
+    with scenarios {
   before = """
     Limit loops=1 time=236
       GroupAggregate loops=1 time=235
@@ -133,7 +132,7 @@ test "a Sort that has passed a changed aggregate leaves the steps around them ce
     """)
 }
 
-test "a step that has left a shared subplan for another table is uncertain" {
+test "a step that has left a shared subplan for another table is uncertain" with scenarios {
   before = """
     Append loops=1 time=30
       Limit loops=1 time=12
@@ -166,7 +165,7 @@ test "a step that has left a shared subplan for another table is uncertain" {
     """)
 }
 
-test "a join is replaced by one of the same tables, however near another's time is" {
+test "a join is replaced by one of the same tables, however near another's time is" with scenarios {
   before = """
     Hash Join loops=1 time=535
       Hash Join loops=1 time=25
@@ -194,7 +193,7 @@ test "a join is replaced by one of the same tables, however near another's time 
   expect_report(before, after, report)
 }
 
-test "joins that share only some of their tables are removed and new" {
+test "joins that share only some of their tables are removed and new" with scenarios {
   before = """
     Merge Join loops=1 time=50
       Seq Scan on orders loops=1 time=10
@@ -218,7 +217,8 @@ test "joins that share only some of their tables are removed and new" {
   expect_report(before, after, report)
 }
 
-test "a join is uncertain if its scan has traded places with one in another subplan" {
+test "a join is uncertain if its scan has traded places with one in another subplan"
+    with scenarios {
   before = """
     Append loops=1 time=99
       @x loops=1
@@ -264,7 +264,7 @@ test "a join is uncertain if its scan has traded places with one in another subp
   expect_report(before, after, report)
 }
 
-test "an operator that never ran doesn't pay for a subplan that another ran" {
+test "an operator that never ran doesn't pay for a subplan that another ran" with scenarios {
   before = """
     Append loops=1 time=11
       Filter loops=1 time=10
@@ -304,7 +304,7 @@ test "a change of less than a microsecond isn't rounded away" {
   expect report.contains("+0.000002    1.000000   1.000002")
 }
 
-test "a name may begin with a symbol, and have a bar or a hyphen later on" {
+test "a name may begin with a symbol, and have a bar or a hyphen later on" with scenarios {
   before = """
     Append loops=1 time=10
       *VALUES* loops=1 time=4
@@ -333,7 +333,7 @@ test "a name can't send commands to the terminal" {
   expect not compare(plan, plan).contains("\u{1b}")
 }
 
-test "small changes that add up to more than a large one come before it" {
+test "small changes that add up to more than a large one come before it" with scenarios {
   before = """
     Append loops=1 time=16
       Scan on a loops=1 time=5
@@ -353,10 +353,11 @@ test "small changes that add up to more than a large one come before it" {
     -1.800      11.000      9.200  -      -      -        3 small changes
     +1.000       5.000      6.000  1      3/3    matched  Scan on b
     """
-  expect_report(before, after, report, min_change: 1_000_000)
+  expect_report(before, after, report, "--min-change 1")
 }
 
-test "a sum says that it holds a guess and an estimate, and its rows' other notes aren't explained" {
+test "a sum says that it holds a guess and an estimate, and its rows' other notes aren't explained"
+    with scenarios {
   before = """
     Append loops=1 time=19
       Read loops=1 time=15
@@ -381,7 +382,7 @@ test "a sum says that it holds a guess and an estimate, and its rows' other note
     guessed: some of these are uncertain, and a wrong guess can hide large changes
     estimated: a plan doesn't say how much of a shared subplan it ran
     """
-  expect_report(before, after, report, min_change: 4_000_000)
+  expect_report(before, after, report, "--min-change 4")
 }
 
 test "a sum is a guess if its only uncertain row is new or removed" {
