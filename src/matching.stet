@@ -1,14 +1,14 @@
 // Pairs the operators of two plans. It makes the certain pairs first, and then guesses at the rest.
-import ./classes { Shapes, classify, table_marks }
-import ./closest { Candidate, closest_pairs }
-import ./methods { crossed_by_methods }
+import ./matching/classes { Shapes, classify, table_marks }
+import ./matching/closest { Candidate, closest_pairs }
+import ./matching/methods { crossed_by_methods }
 import ./pairing { Doubt, Pairing, Side }
-import ./places { misplaced }
+import ./matching/places { misplaced }
 import ./plan { Plan }
-import ./steps {
+import ./matching/steps {
   Fingerprint, Step, all_marks_below, fingerprint_of, marks_above, marks_below, steps_of,
 }
-import ./tables { over_other_tables, table_sets }
+import ./matching/tables { over_other_tables, table_sets }
 
 pub fn match_plans(before: Plan, after: Plan) -> Pairing {
   steps = steps_of(before, after)

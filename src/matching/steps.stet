@@ -1,9 +1,9 @@
 // The operators of both plans in one list, which is how the matcher sees them.
 import splitmix
-import ./nanos { Nanos }
-import ./operator { Operator }
-import ./pairing { Side }
-import ./plan { Plan }
+import ../nanos { Nanos }
+import ../operator { Operator }
+import ../pairing { Side }
+import ../plan { Plan }
 
 // Texts are slow to look up again and again, so `title`, `table` and `alias` are numbers for them.
 // No number is used for two of those.

@@ -1,8 +1,8 @@
 // Makes up PostgreSQL plans, and checks the reader against a slow model of README.md's rules.
 import random { Rng }
-import ./helpers { indent_of, parent_of, refusal }
-import ./parse { parse }
-import ./problem { Refusal }
+import ../helpers { indent_of, parent_of, refusal }
+import ../parse { parse }
+import ../problem { Refusal }
 
 // There are few names, so that they often meet. An InitPlan is numbered by its position.
 const titles: List<Text> = ["Sort", "Seq Scan on t x", "Gather", "Gather Merge", "CTE Scan on c"]

@@ -1,6 +1,6 @@
 // Whole plans from PostgreSQL, and what the command prints for them.
 import server/scenarios
-import ./helpers { expect_refusal, expect_report }
+import ../helpers { expect_refusal, expect_report }
 
 test "two plans are read as psql prints them, and their small changes can be gathered"
     with scenarios {

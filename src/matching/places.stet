@@ -3,7 +3,7 @@
 // A step can get another number of routes in two ways. A branch above it may have gained or lost a
 // reference, which is allowed to change what it's below. Or it may have moved, which isn't.
 import splitmix
-import ./pairing { Side }
+import ../pairing { Side }
 import ./reach { Reach, batch_size }
 import ./steps { Fingerprint, Step, fingerprint_of }
 

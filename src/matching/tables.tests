@@ -1,5 +1,5 @@
 import random { Rng }
-import ./operator { Operator }
+import ../operator { Operator }
 
 // With so many scans and tables, the search takes several batches.
 const tableless_count = 100

@@ -1,6 +1,6 @@
 // Finds the pairs that a change in the joins' methods may have crossed.
 import splitmix
-import ./pairing { Pairing, Side }
+import ../pairing { Pairing, Side }
 import ./steps { Fingerprint, Step, all_marks_below, marks_above }
 
 // `pairs` has the pairs that have no table of their own, and that are certain or alike. `sources`

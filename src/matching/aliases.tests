@@ -1,8 +1,8 @@
 // Checks that PostgreSQL's aliases say which of two like scans is which.
 import random { Rng }
-import ./matching { match_plans }
-import ./parse { parse }
-import ./report { compare }
+import ../matching { match_plans }
+import ../parse { parse }
+import ../report { compare }
 
 const timing = "(actual time=0..1 rows=1 loops=1)"
 

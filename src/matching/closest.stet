@@ -1,6 +1,6 @@
 // Chooses among operators that only their times tell apart.
-import ./nanos { Nanos }
-import ./pairing { Side }
+import ../nanos { Nanos }
+import ../pairing { Side }
 
 pub data Candidate { side: Side, position: Size, own: Nanos }
 

@@ -1,6 +1,6 @@
 // Compares the tables that are below steps, following every reference.
 import splitmix
-import ./pairing { Side }
+import ../pairing { Side }
 import ./reach { Reach, batch_size }
 import ./steps { Fingerprint, Step, all_marks_below, fingerprint_of }
 

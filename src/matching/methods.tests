@@ -1,7 +1,7 @@
 // Makes up queries whose joins all read one table, and plans each of them twice.
 import random { Rng }
-import ./matching { match_plans }
-import ./parse { parse }
+import ../matching { match_plans }
+import ../parse { parse }
 
 // A join's method brings these steps with it, above its first input and its second.
 table Method | title: Str    | first: Str | second: Str {
