@@ -1,286 +1,9 @@
+// Checks the matcher's rules on generated plans. Its examples are beside its stages, in matching/.
 import random { Rng }
 import ./model { Model }
-import ./pairing { Doubt }
 import ./parse { parse }
 import ./ranking { Row, rank }
 import ./report { compare }
-
-// An operator that gives no time gets one loop that takes none.
-fn filled_in(sketch: Str) -> Text {
-  sketch.lines()
-    .map(line => if line.has('=') or line.has('@') { "{line}" } else { "{line} loops=1 time=0" })
-    .join("\n")
-}
-
-fn with_doubt(text: Str, doubt: Doubt?) -> Text {
-  if doubt is some(reason) { "{text} {reason.name}" } else { text }
-}
-
-// Says which earlier line each later operator was paired with, and then which were removed.
-fn origins(before_sketch: Str, after_sketch: Str) -> Text {
-  before = parse(filled_in(before_sketch))
-  pairing = match_plans(before, parse(filled_in(after_sketch)))
-  var found = List<Text>()
-  for at, partner in pairing.backward {
-    origin = if partner is some(earlier) { "{before.nodes[earlier].operator.line}" } else { "new" }
-    found.push(with_doubt(origin, pairing.doubt(:after, at)))
-  }
-
-  for at, node in before.nodes {
-    if pairing.is_paired(:before, at) { continue }
-    found.push(with_doubt("removed {node.operator.line}", pairing.doubt(:before, at)))
-  }
-
-  found.join(", ")
-}
-
-// The titles of the later operators that are in doubt, in alphabetical order.
-fn doubted(before_sketch: Str, after_sketch: Str) -> List<Text> {
-  after = parse(filled_in(after_sketch))
-  pairing = match_plans(parse(filled_in(before_sketch)), after)
-  List
-    .filled_by(after.size(), at => at)
-    .filter(at => pairing.doubt(:after, at) is not none)
-    .map(at => after.nodes[at].operator.title())
-    .sorted()
-}
-
-test "an inserted step is the only new one, and swapped inputs keep their partners" {
-  before = "Join\n  Scan on a\n  Scan on b"
-  after = "Join\n  Sort\n    Scan on b\n  Scan on a"
-  expect origins(before, after) == "1, new, 3, 2"
-  expect origins(after, before) == "1, 4, 3, removed 2"
-}
-
-test "twins are paired by their loops, or else their times, and that's uncertain" {
-  expect origins(
-    "Join\n  Scan on a loops=1 time=5\n  Scan on a loops=9 time=1",
-    "Join\n  Scan on a loops=9 time=0.5\n  Scan on a loops=1 time=9",
-  ) == "1, 3 alike, 2 alike"
-  expect origins(
-    "Join\n  Scan on a loops=1 time=5\n  Scan on a loops=1 time=50",
-    "Join\n  Scan on a loops=2 time=26\n  Scan on a loops=2 time=3",
-  ) == "1, 3 alike, 2 alike"
-}
-
-test "it's uncertain which of two like steps is the new one" {
-  expect origins(
-    "Filter loops=1 time=6\n  Scan on a loops=1 time=1",
-    "Filter loops=1 time=96\n  Filter loops=1 time=91\n    Scan on a loops=1 time=1",
-  ) == "1 alike, new alike, 2"
-}
-
-test "of two like steps, the one whose time is further from the old one's is new" {
-  expect origins(
-    "Filter loops=1 time=10\n  Scan on a",
-    "Filter loops=1 time=17\n  Filter loops=1 time=3\n    Scan on a",
-  ) == "1 alike, new alike, 2"
-}
-
-test "like operators are told apart by the tables below them" {
-  before = "Join\n  Sort\n    Scan on a\n  Sort\n    Scan on b"
-  after = "Join\n  Sort\n    Scan on b\n  Sort\n    Filter\n      Scan on a"
-  expect origins(before, after) == "1, 4, 5, 2, new, 3"
-}
-
-test "the two sides of a self-join are told apart by what's above them" {
-  before = "Join\n  Scan on a\n  Hash\n    Scan on a"
-  after = "Join\n  Hash\n    Scan on a\n  Sort\n    Scan on a"
-  expect origins(before, after) == "1, 3, 4, new, 2"
-}
-
-test "an inserted step doesn't take the place of another with its name" {
-  before = "Sort\n  Group\n    Scan on a"
-  expect origins(before, "Sort\n  Group\n    Sort\n      Scan on a") == "1, 2, new, 3"
-  expect origins("Sort\n  Sort\n    Scan on a", "Sort\n  Limit\n    Sort\n      Scan on a")
-    == "1, new, 2, 3"
-}
-
-test "an inserted join brings only its own branch" {
-  before = "Join\n  Scan on a\n  Hash\n    Scan on b"
-  after = "Join\n  Join\n    Scan on a\n    Hash\n      Scan on c\n  Hash\n    Scan on b"
-  expect origins(before, after) == "1, new, 2, new, new, 3, 4"
-}
-
-test "a subplan may be renamed, or written in place" {
-  before = "Sort\n  Read\n    @s\n@s:\n  Sort\n    Scan on a"
-  expect origins(before, before.replace("@s", "@t")) == "1, 2, 5, 6"
-  expect origins(before, "Sort\n  Read\n    Sort\n      Scan on a") == "1, 2, 5, 6"
-}
-
-test "when joins are reordered, the one whose inputs changed is uncertain" {
-  before = "Join\n  Join\n    Scan on a\n    Scan on b\n  Scan on c"
-  after = "Join\n  Join\n    Scan on a\n    Scan on c\n  Scan on b"
-  expect origins(before, after) == "1, 2 moved, 3, 5, 4"
-}
-
-test "the only operator with its name is uncertain if it's over other data now" {
-  expect origins(
-    "Join\n  Sort\n    Scan on a\n  Scan on b",
-    "Join\n  Scan on a\n  Sort\n    Scan on b",
-  ) == "1, 3, 2 moved, 4"
-  expect origins("Sort\n  Scan on a", "Sort\n  Scan on b") == "1 moved, new, removed 2"
-}
-
-test "a step that has passed another is uncertain, though it's over the same data" {
-  expect origins("Sort\n  Aggregate\n    Scan on a", "Aggregate\n  Sort\n    Scan on a")
-    == "2 moved, 1 moved, 3"
-}
-
-test "steps that have passed each other in a shared subplan are uncertain" {
-  start = "Append\n  @s\n  Limit\n    @s\n@s:\n  Unique\n"
-  expect origins(
-    start + "    Sort\n      Aggregate\n        Scan on a",
-    start + "    Aggregate\n      Sort\n        Scan on a",
-  ) == "1, 3, 6, 8 moved, 7 moved, 9"
-}
-
-test "scans that trade subplans put just their join in doubt, whatever else gains a reference" {
-  (extra, gained) = (each("", "  @y\n"), each("", "  @z\n"))
-  start = "Append\n  @x\n  @x\n  @y\n  @y\n  @z\n"
-  subplans = "@x:\n  Sort\n    Scan on a\n@y:\n  Join\n    Scan on b\n    Scan on c\n@z:\n  Result"
-  traded = "@x:\n  Hash\n    Scan on b\n@y:\n  Join\n    Scan on a\n    Scan on c\n@z:\n  Result"
-  expect doubted(start + extra + subplans, start + extra + gained + traded) == ["Join"]
-}
-
-test "a subplan that keeps its references may have another top, and its callers are uncertain" {
-  before = "Append\n  Loop\n    Scan on a\n    Scan on c\n  Join\n    @s\n    Scan on d\n  @s\n"
-  after = before.replace("on a", "on b")
-  expect doubted(before + "@s:\n  Scan on b", after + "@s:\n  Scan on a") == ["Join", "Loop"]
-}
-
-test "joins that have passed each other across a reference are uncertain" {
-  plan = "Append\n  Upper\n    @s\n    @t\n  @s\n@s:\n  Lower\n    @t\n@t:\n  Scan on a"
-  before = plan.replace("Upper", "Hash Join").replace("Lower", "Merge Join")
-  after = plan.replace("Upper", "Merge Join").replace("Lower", "Hash Join")
-  expect doubted(before, after) == ["Hash Join", "Merge Join"]
-}
-
-test "a join stays certain if one branch has lost its reference and another has gained it" {
-  plan = "Append\n  Limit\n    @s\n  Sort\n    @t\n  Join\n    Scan on c\n    @"
-  subplans = "\n@s:\n  Scan on a\n@t:\n  Scan on b"
-  expect doubted(plan + "s" + subplans, plan + "t" + subplans).is_empty()
-}
-
-test "reordered joins leave the branches below them certain" {
-  expect origins(
-    "Join\n  Join\n    Scan on a\n    Hash\n      Scan on b\n  Scan on c",
-    "Join\n  Join\n    Scan on a\n    Scan on c\n  Hash\n    Scan on b",
-  ) == "1, 2 moved, 3, 6, 4, 5"
-}
-
-test "a Result that was dropped here and one that was added there are an uncertain pair" {
-  expect origins(
-    "Append\n  Limit\n    Result\n  Unique\n    Scan on a",
-    "Append\n  Limit\n    Scan on b\n  Unique\n    Scan on a\n    Result",
-  ) == "1, 2 moved, new, 4 moved, 5, 3 moved"
-}
-
-test "two reads of a table that have traded methods are uncertain" {
-  expect origins(
-    "Append\n  Limit\n    Seq Scan on a\n  Unique\n    Index Scan on a",
-    "Append\n  Limit\n    Index Scan on a\n  Unique\n    Seq Scan on a",
-  ) == "1, 2 moved, 5 moved, 4 moved, 3 moved"
-}
-
-test "a step between a removed one and a new one is uncertain, even if they are too" {
-  expect origins(
-    "Sort\n  Hash\n    Hash loops=1 time=1\n      Scan on a",
-    "Group\n  Sort\n    Hash loops=1 time=1\n      Scan on a",
-  ) == "new, 1 moved, 3 alike, 4, removed 2 alike"
-}
-
-test "a subplan's top is directly below each of its callers" {
-  before = "Append\n  @s\n  Limit\n    @s\n@s:\n  Sort\n    Scan on a"
-  after = "Append\n  @s\n@s:\n  Sort\n    Filter\n      Scan on a"
-  expect origins(before, after) == "1, 6 moved, new, 7, removed 3"
-  expect origins(after, before) == "1, new, 4 moved, 6, removed 5"
-}
-
-test "a step stays certain if it has a table, or isn't between a removed step and a new one" {
-  expect origins("Read on t\n  Hash", "Group\n  Read on t") == "new, 1, removed 2"
-  expect origins("Sort\n  Hash", "Sort\n  Group") == "1, new, removed 2"
-  expect origins("Hash\n  Sort", "Group\n  Sort") == "new, 2, removed 1"
-  expect origins("Sort", "Hash\n  Sort\n    Group") == "new, 1, new"
-}
-
-test "a step that has left a subplan stays certain if it keeps a table, or has none now" {
-  subplan = "\n  @s\n@s:\n  Join\n    Scan on a\n    @t\n@t:\n  Scan on b"
-  before = "Append\n  Limit\n    @s" + subplan
-  expect origins(before, "Append\n  Limit\n    {each("Index Scan on b", "Result")}" + subplan)
-    == "1, 2, new, 6, 7, 10"
-  expect origins(before, "Append\n  Limit\n    Scan on c" + subplan) == "1, 2 moved, new, 6, 7, 10"
-}
-
-test "another way to read a table or to join the same inputs is an uncertain match" {
-  expect origins(
-    "Hash Join\n  Seq Scan on a\n  Hash\n    Seq Scan on b",
-    "Nested Loop\n  Seq Scan on b\n  Sort\n    Index Scan on a",
-  ) == "1 replaced, 4, new, 2 replaced, removed 3"
-}
-
-test "scans of different tables aren't paired, even if they run the same subplans" {
-  subplans = "\n  @s\n  @t\n@s:\n  Scan on a\n@t:\n  Scan on b"
-  expect origins("Seq Scan on orders" + subplans, each("Seq Scan on archive", "Join") + subplans)
-    == "new, 7, 5, removed 1"
-}
-
-test "an index or a subquery's name isn't one of a join's tables" {
-  name = each("Bitmap Index Scan", "Subquery Scan")
-  expect origins(
-    "Hash Join\n  Scan on a\n    {name} on x\n  Scan on b",
-    "Nested Loop\n  Scan on a\n    {name} on y\n  Scan on b",
-  ) == "1 replaced, 2, new, 4, removed 3"
-}
-
-test "a join is replaced however often each plan reads its tables" {
-  expect origins(
-    "Hash Join\n  Scan on a\n  Scan on b",
-    "Nested Loop\n  Scan on a\n  Scan on b\n    Read on a\n    Read on b",
-  ) == "1 replaced, 2, 3, new, new"
-}
-
-// The orders take 500 ms beside the customers, and 10 ms beside the items.
-fn two_joins(first: Str, second: Str) -> Text {
-  "Append\n  {first}\n    Scan on orders loops=1 time=500\n    Scan on customers\n"
-    + "  {second}\n    Scan on orders loops=1 time=10\n    Scan on items"
-}
-
-test "a join that's in doubt doesn't tell the scans below it apart" {
-  expect origins(two_joins("Hash Join", "Merge Join"), two_joins("Merge Join", "Nested Loop"))
-    == "1, 5 moved, 3 alike, 4, new, 6 alike, 7, removed 2"
-}
-
-test "nor does a Hash that has gone along with the join's method" {
-  plan = two_joins("Hash Join", "Nested Loop")
-  traded = two_joins("Nested Loop", "Hash Join")
-  hashed = "    Hash\n      Scan on orders loops=1 time="
-  expect origins(
-    plan.replace("    Scan on orders loops=1 time=500", hashed + "500"),
-    traded.replace("    Scan on orders loops=1 time=10", hashed + "10"),
-  ) == "1, 6 moved, 4 alike, 5, 2 moved, 3 moved, 7 alike, 8"
-}
-
-test "a step still tells scans apart if it stays with its join, whose method has changed" {
-  inputs = "\n  Aggregate\n    Scan on a\n  Scan on a"
-  expect origins("Hash Join" + inputs, "Nested Loop" + inputs) == "1 replaced, 2, 3, 4"
-}
-
-test "a Sort that may have passed an aggregate doesn't cross the scans" {
-  (slow, fast) = ("Scan on a loops=1 time=500", "Scan on a loops=1 time=10")
-  before = "Append\n  Sort\n    Hashed\n      {slow}\n  {fast}"
-  expect origins(before, "Append\n  Grouped\n    Sort\n      {fast}\n  {slow}")
-    == "1, new, 2 moved, 5 alike, 4 alike, removed 3"
-
-  // It casts no doubt on them if their times agree with it.
-  expect origins(before, "Append\n  Grouped\n    Sort\n      {slow}\n  {fast}")
-    == "1, new, 2 moved, 4, 5, removed 3"
-}
-
-test "operators with nothing in common aren't paired" {
-  expect origins("Join\n  Scan on a\n  Scan on b", "Append\n  Scan on c\n  Scan on d")
-    == "new, new, new, removed 1, removed 2, removed 3"
-}
 
 // The report's rows for two models, with the models' ids in place of positions.
 fn rows_by_id(before: Model, after: Model) -> List<Row> { rows_from(match_plans, before, after) }
@@ -507,45 +230,6 @@ test "most matches are certain, even among so many like operators" {
   }
 
   expect pairs.count(row => row.doubt is none) > pairs.size * 3 / 4
-}
-
-test "a new reference to a subplan doesn't confuse the operators above it" {
-  subplan = "\n@s:\n  Scan on b"
-  before = "Join\n  Join\n    Scan on a\n    Result\n  @s"
-  after = "Join\n  Join\n    Merge\n      Scan on a\n      @s\n    Result\n  @s"
-  renamed = (after + subplan).replace("@s", each("@s", "@t"))
-  expect origins(before + subplan, renamed) == "1, 2, new, 3, 4, 7"
-
-  // It's the same if the subplan was written in place until it got its second reference.
-  expect origins(before.replace("@s", "Scan on b"), renamed) == "1, 2, new, 3, 4, 5"
-}
-
-// A plan whose subplan is `branch`, and the same with a new reference to a subplan `later_branch`.
-fn origins_in_subplan(branch: Str, later_branch: Str) -> Text {
-  origins("Append\n  @s\n@s:\n{branch}", "Append\n  @t\n  Limit\n    @t\n@t:\n{later_branch}")
-}
-
-test "the operators in a subplan that has a new reference are still told apart" {
-  expect origins_in_subplan(
-    "  Join\n    Sort\n      Scan on a\n    Sort\n      Scan on b",
-    "  Join\n    Sort\n      Scan on b\n    Sort\n      Scan on a",
-  ) == "1, new, 4, 7, 8, 5, 6"
-  expect origins_in_subplan(
-    "  Hash Join\n    Scan on a\n    Scan on b",
-    "  Nested Loop\n    Scan on a\n    Scan on b",
-  ) == "1, new, 4 replaced, 5, 6"
-}
-
-test "a new reference is noticed below more routes than can be counted" {
-  doublings = List.filled_by(70, at => "@s{at}:\n  Fork\n    @s{at + 1}\n    @s{at + 1}\n").join("")
-  start = "Append\n  @s0\n{doublings}@s70:\n  Sort\n    Sort\n"
-  finish = "\n    @last\n@last:\n  Scan on b"
-  before = start + "      Scan on a" + finish
-  after = start + "      Fork\n        Sort\n          Scan on a\n        @last" + finish
-  pairing = match_plans(parse(filled_in(before)), parse(filled_in(after)))
-  for at in [71, 72] {
-    expect pairing.forward[at] == at or pairing.doubt(:before, at) == :alike
-  }
 }
 
 test "renaming subplans changes nothing in the report" (seed: u64) {

@@ -162,65 +162,3 @@ test "any other minimum is a wrong command line" with scenarios {
   arguments = "--min-change{option} before.plan after.plan"
   expect_result(plan, plan, arguments, CommandResult { exit_code: 2, stderr })
 }
-
-test "unchanged scans show no change when their joins trade methods" with scenarios {
-  before = """
-    Append loops=1 time=600
-      Hash Join loops=1 time=530
-        Seq Scan on orders loops=1 time=500
-        Seq Scan on customers loops=1 time=20
-      Merge Join loops=1 time=60
-        Seq Scan on orders loops=1 time=10
-        Seq Scan on items loops=1 time=40
-    """
-  after = """
-    Append loops=1 time=600
-      Merge Join loops=1 time=530
-        Seq Scan on orders loops=1 time=500
-        Seq Scan on customers loops=1 time=20
-      Hash Join loops=1 time=60
-        Seq Scan on orders loops=1 time=10
-        Seq Scan on items loops=1 time=40
-    """
-  report = """
-    Total: 600.000 -> 600.000 (0.000). All times are in milliseconds.
-
-    change  own before  own after  loops  lines  match      operator         notes
-     0.000     600.000    600.000  -      -      uncertain  7 small changes  guessed
-
-    guessed: some of these are uncertain, and a wrong guess can hide large changes
-    """
-  expect_report(before, after, report, "--min-change 1")
-}
-
-test "nor do they if one of the joins is in a shared subplan" with scenarios {
-  before = """
-    Hash Join loops=1 time=545
-      Seq Scan on orders loops=1 time=500
-      @s
-      @s
-    @s:
-      Merge Join loops=1 time=30
-        Seq Scan on orders loops=1 time=10
-        Seq Scan on items loops=1 time=5
-    """
-  after = """
-    Merge Join loops=1 time=545
-      Seq Scan on orders loops=1 time=500
-      @s
-      @s
-    @s:
-      Hash Join loops=1 time=30
-        Seq Scan on orders loops=1 time=10
-        Seq Scan on items loops=1 time=5
-    """
-  report = """
-    Total: 545.000 -> 545.000 (0.000). All times are in milliseconds.
-
-    change  own before  own after  loops  lines  match      operator         notes
-     0.000     545.000    545.000  -      -      uncertain  5 small changes  guessed
-
-    guessed: some of these are uncertain, and a wrong guess can hide large changes
-    """
-  expect_report(before, after, report, "--min-change 1")
-}

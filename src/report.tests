@@ -77,193 +77,6 @@ test "an operator over other data is marked and explained" with scenarios {
   )
 }
 
-test "a Sort of groups isn't taken for certain to be a Sort of every row" with scenarios {
-  before = """
-    Sort loops=1 time=52
-      HashAggregate loops=1 time=50
-        Seq Scan on orders loops=1 time=20
-    """
-  after = """
-    GroupAggregate loops=1 time=230
-      Sort loops=1 time=220
-        Seq Scan on orders loops=1 time=20
-    """
-  expect_report(before, after, """
-    Total: 52.000 -> 230.000 (+178.000). All times are in milliseconds.
-
-      change  own before  own after  loops  lines  match      operator            notes
-    +198.000       2.000    200.000  1      1/2    uncertain  Sort                moved
-     -30.000      30.000          -  1      2/-    removed    HashAggregate
-     +10.000           -     10.000  1      -/1    new        GroupAggregate
-       0.000      20.000     20.000  1      3/3    matched    Seq Scan on orders
-
-    moved: it has the same name and table, but its inputs or its place changed
-    """)
-}
-
-test "a Sort that has passed a changed aggregate leaves the steps around them certain"
-    with scenarios {
-  before = """
-    Limit loops=1 time=236
-      GroupAggregate loops=1 time=235
-        Sort loops=1 time=225
-          Filter loops=1 time=25
-            Seq Scan on orders loops=1 time=20
-    """
-  after = """
-    Limit loops=1 time=61
-      Sort loops=1 time=60
-        HashAggregate loops=1 time=58
-          Filter loops=1 time=28
-            Seq Scan on orders loops=1 time=21
-    """
-  expect_report(before, after, """
-    Total: 236.000 -> 61.000 (-175.000). All times are in milliseconds.
-
-      change  own before  own after  loops  lines  match      operator            notes
-    -198.000     200.000      2.000  1      3/2    uncertain  Sort                moved
-     +30.000           -     30.000  1      -/3    new        HashAggregate
-     -10.000      10.000          -  1      2/-    removed    GroupAggregate
-      +2.000       5.000      7.000  1      4/4    matched    Filter
-      +1.000      20.000     21.000  1      5/5    matched    Seq Scan on orders
-       0.000       1.000      1.000  1      1/1    matched    Limit
-
-    moved: it has the same name and table, but its inputs or its place changed
-    """)
-}
-
-test "a step that has left a shared subplan for another table is uncertain" with scenarios {
-  before = """
-    Append loops=1 time=30
-      Limit loops=1 time=12
-        @s loops=1
-      Filter loops=1 time=13
-        @s loops=1
-    @s:
-      Seq Scan on orders loops=2 time=10
-    """
-  after = """
-    Append loops=1 time=91
-      Limit loops=1 time=72
-        Seq Scan on payments loops=1 time=50
-      Filter loops=1 time=14
-        @s loops=1
-    @s:
-      Seq Scan on orders loops=1 time=10
-    """
-  expect_report(before, after, """
-    Total: 30.000 -> 91.000 (+61.000). All times are in milliseconds.
-
-     change  own before  own after  loops   lines  match      operator              notes
-    +50.000           -     50.000  1       -/3    new        Seq Scan on payments
-    +20.000       2.000     22.000  1       2/2    uncertain  Limit                 moved
-    -10.000      20.000     10.000  2 -> 1  7/7    matched    Seq Scan on orders
-     +1.000       3.000      4.000  1       4/4    matched    Filter
-      0.000       5.000      5.000  1       1/1    matched    Append
-
-    moved: it has the same name and table, but its inputs or its place changed
-    """)
-}
-
-test "a join is replaced by one of the same tables, however near another's time is" with scenarios {
-  before = """
-    Hash Join loops=1 time=535
-      Hash Join loops=1 time=25
-        Seq Scan on orders loops=1 time=10
-        Seq Scan on customers loops=1 time=10
-      Seq Scan on payments loops=1 time=10
-    """
-  after = """
-    Nested Loop loops=1 time=520
-      Seq Scan on orders loops=1 time=10
-      Seq Scan on customers loops=1 time=10
-    """
-  report = """
-    Total: 535.000 -> 520.000 (-15.000). All times are in milliseconds.
-
-      change  own before  own after  loops  lines  match      operator                  notes
-    -500.000     500.000          -  1      1/-    removed    Hash Join
-    +495.000       5.000    500.000  1      2/1    uncertain  Hash Join -> Nested Loop  replaced
-     -10.000      10.000          -  1      5/-    removed    Seq Scan on payments
-       0.000      10.000     10.000  1      3/2    matched    Seq Scan on orders
-       0.000      10.000     10.000  1      4/3    matched    Seq Scan on customers
-
-    replaced: it has a different name, but reads the same tables
-    """
-  expect_report(before, after, report)
-}
-
-test "joins that share only some of their tables are removed and new" with scenarios {
-  before = """
-    Merge Join loops=1 time=50
-      Seq Scan on orders loops=1 time=10
-      Seq Scan on customers loops=1 time=10
-    """
-  after = """
-    Hash Join loops=1 time=60
-      Seq Scan on orders loops=1 time=10
-      Seq Scan on payments loops=1 time=15
-    """
-  report = """
-    Total: 50.000 -> 60.000 (+10.000). All times are in milliseconds.
-
-     change  own before  own after  loops  lines  match    operator               notes
-    +35.000           -     35.000  1      -/1    new      Hash Join
-    -30.000      30.000          -  1      1/-    removed  Merge Join
-    +15.000           -     15.000  1      -/3    new      Seq Scan on payments
-    -10.000      10.000          -  1      3/-    removed  Seq Scan on customers
-      0.000      10.000     10.000  1      2/2    matched  Seq Scan on orders
-    """
-  expect_report(before, after, report)
-}
-
-test "a join is uncertain if its scan has traded places with one in another subplan"
-    with scenarios {
-  before = """
-    Append loops=1 time=99
-      @x loops=1
-      @x loops=0
-      @y loops=1
-      @y loops=0
-    @x:
-      Sort loops=1 time=9
-        Seq Scan on a loops=1 time=1
-    @y:
-      Nested Loop loops=1 time=9
-        Seq Scan on b loops=1 time=2
-        Seq Scan on c loops=1 time=3
-    """
-  after = """
-    Append loops=1 time=99
-      @x loops=1
-      @x loops=0
-      @y loops=1
-      @y loops=0
-    @x:
-      Hash loops=1 time=9
-        Seq Scan on b loops=1 time=1
-    @y:
-      Nested Loop loops=1 time=9
-        Seq Scan on a loops=1 time=2
-        Seq Scan on c loops=1 time=3
-    """
-  report = """
-    Total: 99.000 -> 99.000 (0.000). All times are in milliseconds.
-
-    change  own before  own after  loops  lines  match      operator       notes
-    +8.000           -      8.000  1      -/7    new        Hash
-    -8.000       8.000          -  1      7/-    removed    Sort
-    +1.000       1.000      2.000  1      8/11   matched    Seq Scan on a
-    -1.000       2.000      1.000  1      11/8   matched    Seq Scan on b
-     0.000      81.000     81.000  1      1/1    matched    Append
-     0.000       4.000      4.000  1      10/10  uncertain  Nested Loop    moved
-     0.000       3.000      3.000  1      12/12  matched    Seq Scan on c
-
-    moved: it has the same name and table, but its inputs or its place changed
-    """
-  expect_report(before, after, report)
-}
-
 test "an operator that never ran doesn't pay for a subplan that another ran" with scenarios {
   before = """
     Append loops=1 time=11

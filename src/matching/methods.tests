@@ -1,7 +1,100 @@
-// Makes up queries whose joins all read one table, and plans each of them twice.
+// Checks that like scans keep their partners when the joins above them change methods.
 import random { Rng }
+import server/scenarios
+import ../helpers { expect_report }
 import ../matching { match_plans }
 import ../parse { parse }
+import ./sketches { origins }
+
+// The orders take 500 ms beside the customers, and 10 ms beside the items.
+fn two_joins(first: Str, second: Str) -> Text {
+  "Append\n  {first}\n    Scan on orders loops=1 time=500\n    Scan on customers\n"
+    + "  {second}\n    Scan on orders loops=1 time=10\n    Scan on items"
+}
+
+test "a join that's in doubt doesn't tell the scans below it apart" {
+  expect origins(two_joins("Hash Join", "Merge Join"), two_joins("Merge Join", "Nested Loop"))
+    == "1, 5 moved, 3 alike, 4, new, 6 alike, 7, removed 2"
+}
+
+test "nor does a Hash that has gone along with the join's method" {
+  plan = two_joins("Hash Join", "Nested Loop")
+  traded = two_joins("Nested Loop", "Hash Join")
+  hashed = "    Hash\n      Scan on orders loops=1 time="
+  expect origins(
+    plan.replace("    Scan on orders loops=1 time=500", hashed + "500"),
+    traded.replace("    Scan on orders loops=1 time=10", hashed + "10"),
+  ) == "1, 6 moved, 4 alike, 5, 2 moved, 3 moved, 7 alike, 8"
+}
+
+test "a step still tells scans apart if it stays with its join, whose method has changed" {
+  inputs = "\n  Aggregate\n    Scan on a\n  Scan on a"
+  expect origins("Hash Join" + inputs, "Nested Loop" + inputs) == "1 replaced, 2, 3, 4"
+}
+
+test "unchanged scans show no change when their joins trade methods" with scenarios {
+  before = """
+    Append loops=1 time=600
+      Hash Join loops=1 time=530
+        Seq Scan on orders loops=1 time=500
+        Seq Scan on customers loops=1 time=20
+      Merge Join loops=1 time=60
+        Seq Scan on orders loops=1 time=10
+        Seq Scan on items loops=1 time=40
+    """
+  after = """
+    Append loops=1 time=600
+      Merge Join loops=1 time=530
+        Seq Scan on orders loops=1 time=500
+        Seq Scan on customers loops=1 time=20
+      Hash Join loops=1 time=60
+        Seq Scan on orders loops=1 time=10
+        Seq Scan on items loops=1 time=40
+    """
+  report = """
+    Total: 600.000 -> 600.000 (0.000). All times are in milliseconds.
+
+    change  own before  own after  loops  lines  match      operator         notes
+     0.000     600.000    600.000  -      -      uncertain  7 small changes  guessed
+
+    guessed: some of these are uncertain, and a wrong guess can hide large changes
+    """
+  expect_report(before, after, report, "--min-change 1")
+}
+
+test "nor do they if one of the joins is in a shared subplan" with scenarios {
+  before = """
+    Hash Join loops=1 time=545
+      Seq Scan on orders loops=1 time=500
+      @s
+      @s
+    @s:
+      Merge Join loops=1 time=30
+        Seq Scan on orders loops=1 time=10
+        Seq Scan on items loops=1 time=5
+    """
+  after = """
+    Merge Join loops=1 time=545
+      Seq Scan on orders loops=1 time=500
+      @s
+      @s
+    @s:
+      Hash Join loops=1 time=30
+        Seq Scan on orders loops=1 time=10
+        Seq Scan on items loops=1 time=5
+    """
+  report = """
+    Total: 545.000 -> 545.000 (0.000). All times are in milliseconds.
+
+    change  own before  own after  loops  lines  match      operator         notes
+     0.000     545.000    545.000  -      -      uncertain  5 small changes  guessed
+
+    guessed: some of these are uncertain, and a wrong guess can hide large changes
+    """
+  expect_report(before, after, report, "--min-change 1")
+}
+
+// The rest of this file makes up queries whose joins all read one table, and plans each twice.
 
 // A join's method brings these steps with it, above its first input and its second.
 table Method | title: Str    | first: Str | second: Str {
