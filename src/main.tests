@@ -1,7 +1,7 @@
 // These tests run the real main on a simulated machine.
 import tasks
 import server/scenarios { CommandResult, run_command, start_command }
-import ./helpers { expect_refusal }
+import ./helpers { expect_refusal, expect_report, expect_result }
 import ./parse { parse }
 import ./report
 
@@ -78,6 +78,29 @@ test "the help gives the option" with scenarios {
   with_tool(() => {
     expect run_command("--help").stdout.contains("--min-change MS  gather")
   })
+}
+
+test "the minimum may be written in any way that time= may" with scenarios {
+  minimum = each("1.5", "1.500000000", "+1.5", "15e-1", ".15e1")
+  before = "A loops=1 time=3\n  B loops=1 time=2\n    C loops=1 time=1"
+  after = "A loops=1 time=5.999999\n  B loops=1 time=4.999999\n    C loops=1 time=2.5"
+  report = """
+    Total: 3.000000 -> 5.999999 (+2.999999). All times are in milliseconds.
+
+       change  own before  own after  loops  lines  match    operator         notes
+    +1.500000    1.000000   2.500000  1      3/3    matched  C
+    +1.499999    2.000000   3.499999  -      -      -        2 small changes
+    """
+  expect_report(before, after, report, "--min-change {minimum}")
+}
+
+test "any other minimum is a wrong command line" with scenarios {
+  option = each(" 1ms", " -1", " 1,5", " nan", " 0.0000001", " 1e30", "=")
+  rule = "must be milliseconds, from 0 to 292 years, with up to 6 decimal places"
+  stderr = "plandiff: --min-change {rule} (see --help)\n"
+  plan = "A loops=1 time=1"
+  arguments = "--min-change{option} before.plan after.plan"
+  expect_result(plan, plan, arguments, CommandResult { exit_code: 2, stderr })
 }
 
 test "a reader that goes away ends the tool with 141" with scenarios {

@@ -231,3 +231,15 @@ fn Model.write_branch(self, edit written: Written, id: Int, indent: Str) {
     }
   }
 }
+
+// A later plan that's an edit of the first, or that has nothing to do with it.
+pub fn two_plans(edit rng: Rng) -> (Model, Model) {
+  var before = Model.random(edit rng)
+  var after = if rng.below(2) == 0 { Model.random(edit rng) } else { copy before }
+  for _ in 0..rng.below(3) { after.insert_step(edit rng) }
+  after.swap_inputs(edit rng)
+  after.change_times(edit rng)
+  if rng.below(2) == 0 { before.leave_out_loops(edit rng) }
+  if rng.below(2) == 0 { after.leave_out_loops(edit rng) }
+  (before, after)
+}

@@ -1,4 +1,6 @@
 import random
+import server/scenarios
+import ./helpers { expect_report }
 import ./model { Model }
 import ./nanos
 import ./parse { parse }
@@ -74,6 +76,41 @@ test "a caller of two subplans isn't charged more than it took, if others have r
     """
   expect own_times(plan) == "0.000 4.761 4.762 0.477 100.000 100.000"
   expect parse(plan).estimated == Set.of([1, 2, 3])
+}
+
+test "an operator that never ran doesn't pay for a subplan that another ran" with scenarios {
+  before = """
+    Append loops=1 time=11
+      Filter loops=1 time=10
+        Seq Scan on orders loops=1 time=10
+        @s
+      Limit loops=0 time=0
+        @s
+    @s:
+      Seq Scan on rates loops=1 time=8
+    """
+  after = """
+    Append loops=1 time=28
+      Filter loops=1 time=26
+        Seq Scan on orders loops=1 time=10
+        @s
+      Limit loops=0 time=0
+        @s
+    @s:
+      Seq Scan on rates loops=1 time=14
+    """
+  expect_report(before, after, """
+    Total: 11.000 -> 28.000 (+17.000). All times are in milliseconds.
+
+     change  own before  own after  loops  lines  match    operator            notes
+    +10.000      -8.000      2.000  1      2/2    matched  Filter              negative
+     +6.000       8.000     14.000  1      8/8    matched  Seq Scan on rates
+     +1.000       1.000      2.000  1      1/1    matched  Append
+      0.000      10.000     10.000  1      3/3    matched  Seq Scan on orders
+      0.000       0.000      0.000  0      5/5    matched  Limit
+
+    negative: its children total more than it does, as after rounding or parallel work
+    """)
 }
 
 test "own times are the ones that a plan was made from" (seed: u64) {

@@ -1,8 +1,39 @@
 // Checks that PostgreSQL's aliases say which of two like scans is which.
 import random { Rng }
+import server/scenarios
+import ../helpers { expect_report }
 import ../matching { match_plans }
 import ../parse { parse }
 import ../report { compare }
+
+test "the scans of a self-join keep their partners when its inputs are swapped" with scenarios {
+  before = """
+    Hash Join (actual time=0.010..530.000 rows=1 loops=1)
+      Hash Cond: (e.boss = m.id)
+      ->  Seq Scan on staff e (actual time=0.010..500.000 rows=1 loops=1)
+      ->  Hash (actual time=0.010..15.000 rows=1 loops=1)
+            ->  Seq Scan on staff m (actual time=0.010..10.000 rows=1 loops=1)
+    """
+  after = """
+    Hash Join (actual time=0.010..571.000 rows=1 loops=1)
+      Hash Cond: (m.id = e.boss)
+      ->  Seq Scan on staff m (actual time=0.010..10.000 rows=1 loops=1)
+      ->  Hash (actual time=0.010..545.000 rows=1 loops=1)
+            ->  Seq Scan on staff e (actual time=0.010..500.000 rows=1 loops=1)
+    """
+  report = """
+    Total: 530.000 -> 571.000 (+41.000). All times are in milliseconds.
+
+     change  own before  own after  loops  lines  match      operator           notes
+    +40.000       5.000     45.000  1      4/4    uncertain  Hash               moved
+     +1.000      15.000     16.000  1      1/1    matched    Hash Join
+      0.000      10.000     10.000  1      5/3    matched    Seq Scan on staff
+      0.000     500.000    500.000  1      3/5    matched    Seq Scan on staff
+
+    moved: it has the same name and table, but its inputs or its place changed
+    """
+  expect_report(before, after, report)
+}
 
 const timing = "(actual time=0..1 rows=1 loops=1)"
 

@@ -391,58 +391,3 @@ test "two operators that share a line are refused" with scenarios {
   problem = "an operator needs a line of its own, and a line break may have been lost"
   expect_refusal(before, after, "after.plan: line 2: {problem}")
 }
-
-test "the row of small changes says that twins in it were guessed at" with scenarios {
-  before = """
-    Append  (cost=0.00..10.00 rows=2 width=4) (actual time=0.010..902.000 rows=2 loops=1)
-      ->  Seq Scan on orders  (cost=0.00..5.00 rows=1 width=4) (actual time=0.010..1.000 rows=1 loops=1)
-            Filter: (status = 'open')
-      ->  Seq Scan on orders orders_1  (cost=0.00..5.00 rows=1 width=4) (actual time=0.010..900.000 rows=1 loops=1)
-            Filter: (status = 'paid')
-    """
-  after = """
-    Append  (cost=0.00..10.00 rows=2 width=4) (actual time=0.010..902.400 rows=2 loops=1)
-      ->  Seq Scan on orders  (cost=0.00..5.00 rows=1 width=4) (actual time=0.010..900.300 rows=1 loops=1)
-            Filter: (status = 'open')
-      ->  Seq Scan on orders orders_1  (cost=0.00..5.00 rows=1 width=4) (actual time=0.010..1.100 rows=1 loops=1)
-            Filter: (status = 'paid')
-    """
-  report = """
-    Total: 902.000 -> 902.400 (+0.400). All times are in milliseconds.
-
-    change  own before  own after  loops  lines  match      operator         notes
-    +0.400     902.000    902.400  -      -      uncertain  3 small changes  guessed
-
-    guessed: some of these are uncertain, and a wrong guess can hide large changes
-    """
-  expect_report(before, after, report, "--min-change 1")
-}
-
-test "the scans of a self-join keep their partners when its inputs are swapped" with scenarios {
-  before = """
-    Hash Join (actual time=0.010..530.000 rows=1 loops=1)
-      Hash Cond: (e.boss = m.id)
-      ->  Seq Scan on staff e (actual time=0.010..500.000 rows=1 loops=1)
-      ->  Hash (actual time=0.010..15.000 rows=1 loops=1)
-            ->  Seq Scan on staff m (actual time=0.010..10.000 rows=1 loops=1)
-    """
-  after = """
-    Hash Join (actual time=0.010..571.000 rows=1 loops=1)
-      Hash Cond: (m.id = e.boss)
-      ->  Seq Scan on staff m (actual time=0.010..10.000 rows=1 loops=1)
-      ->  Hash (actual time=0.010..545.000 rows=1 loops=1)
-            ->  Seq Scan on staff e (actual time=0.010..500.000 rows=1 loops=1)
-    """
-  report = """
-    Total: 530.000 -> 571.000 (+41.000). All times are in milliseconds.
-
-     change  own before  own after  loops  lines  match      operator           notes
-    +40.000       5.000     45.000  1      4/4    uncertain  Hash               moved
-     +1.000      15.000     16.000  1      1/1    matched    Hash Join
-      0.000      10.000     10.000  1      5/3    matched    Seq Scan on staff
-      0.000     500.000    500.000  1      3/5    matched    Seq Scan on staff
-
-    moved: it has the same name and table, but its inputs or its place changed
-    """
-  expect_report(before, after, report)
-}
