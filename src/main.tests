@@ -38,6 +38,23 @@ test "bad indentation in either plan is refused with the file and the line" with
   })
 }
 
+test "comments and blank lines count toward a refused line's number" with scenarios {
+  before = """
+    Sort loops=1 time=50
+      Filter loops=1 time=45
+        Seq Scan on orders loops=1 time=40
+    """
+  after = """
+    # saved today
+
+    Sort loops=1 time=50
+      Filter loops=1 time=45
+          Seq Scan on orders loops=1 time=40
+    """
+  problem = "bad indentation: the line is more than one level below the line above"
+  expect_refusal(before, after, "after.plan: line 5: {problem}")
+}
+
 test "a tree whose branches are drawn is refused" with scenarios {
   plain = """
     Hash Join loops=1 time=100

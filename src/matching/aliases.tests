@@ -35,6 +35,28 @@ test "the scans of a self-join keep their partners when its inputs are swapped" 
   expect_report(before, after, report)
 }
 
+test "an alias chooses without its quotes or its ending, even against the times" with scenarios {
+  before = """
+    Append (actual time=0.010..515.000 rows=1 loops=1)
+      ->  Seq Scan on shop.orders "order" (actual time=0.010..10.000 rows=1 loops=1)
+      ->  Seq Scan on shop.orders (actual time=0.010..500.000 rows=1 loops=1)
+    """
+  after = """
+    Append (actual time=0.010..498.000 rows=1 loops=1)
+      ->  Seq Scan on shop.orders orders_1 (actual time=0.010..12.000 rows=1 loops=1)
+      ->  Seq Scan on shop.orders order_1 (actual time=0.010..480.000 rows=1 loops=1)
+    """
+  report = """
+    Total: 515.000 -> 498.000 (-17.000). All times are in milliseconds.
+
+      change  own before  own after  loops  lines  match    operator                 notes
+    -488.000     500.000     12.000  1      3/2    matched  Seq Scan on shop.orders
+    +470.000      10.000    480.000  1      2/3    matched  Seq Scan on shop.orders
+      +1.000       5.000      6.000  1      1/1    matched  Append
+    """
+  expect_report(before, after, report)
+}
+
 const timing = "(actual time=0..1 rows=1 loops=1)"
 
 const table = `"My shop".sales_2024`

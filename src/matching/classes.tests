@@ -1,4 +1,6 @@
 // Examples of operators that the plans' shapes tell apart.
+import server/scenarios
+import ../helpers { expect_report }
 import ../matching { match_plans }
 import ../parse { parse }
 import ./sketches { filled_in, origins }
@@ -39,6 +41,44 @@ test "a subplan may be renamed, or written in place" {
   before = "Sort\n  Read\n    @s\n@s:\n  Sort\n    Scan on a"
   expect origins(before, before.replace("@s", "@t")) == "1, 2, 5, 6"
   expect origins(before, "Sort\n  Read\n    Sort\n      Scan on a") == "1, 2, 5, 6"
+}
+
+test "a subplan that's renamed and listed first is matched, through a swap and an insertion"
+    with scenarios {
+  before = """
+    Merge Join loops=1 time=110
+      Filter loops=1 time=75
+        @recent
+      Limit loops=1 time=25
+        @recent
+    @recent:
+      Seq Scan on orders loops=4 time=10
+    """
+  after = """
+    # The subplan has another name, and comes first.
+    @latest:
+      Seq Scan on orders loops=4 time=30
+
+    Merge Join loops=1 time=210
+      Limit loops=1 time=50
+        @latest loops=1
+      Sort loops=1 time=148
+        Filter loops=1 time=140
+          @latest
+    """
+  report = """
+    Total: 110.000 -> 210.000 (+100.000). All times are in milliseconds.
+
+     change  own before  own after  loops  lines  match    operator            notes
+    +80.000      40.000    120.000  4      7/3    matched  Seq Scan on orders
+     +8.000           -      8.000  1      -/8    new      Sort
+     +5.000      15.000     20.000  1      4/6    matched  Limit               estimated
+     +5.000      45.000     50.000  1      2/9    matched  Filter              estimated
+     +2.000      10.000     12.000  1      1/5    matched  Merge Join
+
+    estimated: a plan doesn't say how much of a shared subplan it ran
+    """
+  expect_report(before, after, report)
 }
 
 test "a new reference to a subplan doesn't confuse the operators above it" {

@@ -72,10 +72,94 @@ test "joins that have passed each other across a reference are uncertain" {
   expect doubted(before, after) == ["Hash Join", "Merge Join"]
 }
 
+test "joins that trade names across a reference leave the steps around them certain"
+    with scenarios {
+  before = """
+    Append loops=1 time=100
+      Hash Join loops=1 time=90
+        @pairs
+        @base loops=0
+      @pairs loops=0
+    @pairs:
+      Merge Join loops=1 time=30
+        @base
+    @base:
+      Seq Scan on orders loops=1 time=10
+    """
+  after = """
+    Append loops=1 time=100
+      Merge Join loops=1 time=90
+        @pairs
+        @base loops=0
+      @pairs loops=0
+    @pairs:
+      Hash Join loops=1 time=30
+        @base
+    @base:
+      Seq Scan on orders loops=1 time=10
+    """
+  report = """
+    Total: 100.000 -> 100.000 (0.000). All times are in milliseconds.
+
+     change  own before  own after  loops  lines  match      operator            notes
+    +40.000      20.000     60.000  1      7/2    uncertain  Merge Join          moved
+    -40.000      60.000     20.000  1      2/7    uncertain  Hash Join           moved
+      0.000      10.000     10.000  1      1/1    matched    Append
+      0.000      10.000     10.000  1      10/10  matched    Seq Scan on orders
+
+    moved: it has the same name and table, but its inputs or its place changed
+    """
+  expect_report(before, after, report)
+}
+
 test "a join stays certain if one branch has lost its reference and another has gained it" {
   plan = "Append\n  Limit\n    @s\n  Sort\n    @t\n  Join\n    Scan on c\n    @"
   subplans = "\n@s:\n  Scan on a\n@t:\n  Scan on b"
   expect doubted(plan + "s" + subplans, plan + "t" + subplans).is_empty()
+}
+
+test "a reference that passes from one subplan to another leaves its join matched" with scenarios {
+  before = """
+    Append loops=1 time=100
+      Limit loops=1 time=12
+        @s loops=1
+      Sort loops=1 time=25
+        @t loops=1
+      Nested Loop loops=1 time=45
+        Seq Scan on customers loops=1 time=5
+        @s loops=1
+    @s:
+      Seq Scan on orders loops=2 time=10
+    @t:
+      Seq Scan on items loops=1 time=20
+    """
+  after = """
+    Append loops=1 time=124
+      Limit loops=1 time=13
+        @s loops=1
+      Sort loops=1 time=27
+        @t loops=1
+      Nested Loop loops=1 time=62
+        Seq Scan on customers loops=1 time=5
+        @t loops=1
+    @s:
+      Seq Scan on orders loops=1 time=10
+    @t:
+      Seq Scan on items loops=2 time=20
+    """
+  report = """
+    Total: 100.000 -> 124.000 (+24.000). All times are in milliseconds.
+
+     change  own before  own after  loops   lines  match    operator               notes
+    +20.000      20.000     40.000  1 -> 2  12/12  matched  Seq Scan on items
+    -10.000      20.000     10.000  2 -> 1  10/10  matched  Seq Scan on orders
+     +7.000      30.000     37.000  1       6/6    matched  Nested Loop
+     +4.000      18.000     22.000  1       1/1    matched  Append
+     +2.000       5.000      7.000  1       4/4    matched  Sort
+     +1.000       2.000      3.000  1       2/2    matched  Limit
+      0.000       5.000      5.000  1       7/7    matched  Seq Scan on customers
+    """
+  expect_report(before, after, report)
 }
 
 test "a join is uncertain if its scan has traded places with one in another subplan"

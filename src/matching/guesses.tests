@@ -28,6 +28,33 @@ test "of two like steps, the one whose time is further from the old one's is new
   ) == "1 alike, new alike, 2"
 }
 
+test "equal loops and then near times choose the partners, and the scan that's left is new"
+    with scenarios {
+  before = """
+    Append loops=1 time=130
+      Index Scan on orders loops=10 time=2
+      Index Scan on orders loops=1 time=100
+    """
+  after = """
+    Append loops=1 time=183
+      Index Scan on orders loops=1 time=45
+      Index Scan on orders loops=1 time=104
+      Index Scan on orders loops=10 time=2.3
+    """
+  report = """
+    Total: 130.000 -> 183.000 (+53.000). All times are in milliseconds.
+
+     change  own before  own after  loops  lines  match            operator              notes
+    +45.000           -     45.000  1      -/2    new (uncertain)  Index Scan on orders  alike
+     +4.000     100.000    104.000  1      3/3    uncertain        Index Scan on orders  alike
+     +3.000      20.000     23.000  10     2/4    uncertain        Index Scan on orders  alike
+     +1.000      10.000     11.000  1      1/1    matched          Append
+
+    alike: the plans' shapes don't tell it from others like it, so loops and times chose
+    """
+  expect_report(before, after, report)
+}
+
 test "another way to read a table or to join the same inputs is an uncertain match" {
   expect origins(
     "Hash Join\n  Seq Scan on a\n  Hash\n    Seq Scan on b",

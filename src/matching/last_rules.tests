@@ -58,6 +58,38 @@ test "a Sort that has passed a changed aggregate leaves the steps around them ce
     """)
 }
 
+test "a Sort that the neighbor rule doubts is set aside if that changes a partner" with scenarios {
+  before = """
+    Append loops=1 time=600
+      Sort loops=1 time=560
+        HashAggregate loops=1 time=550
+          Seq Scan on orders loops=1 time=500
+      Seq Scan on orders loops=1 time=10
+    """
+  after = """
+    Append loops=1 time=575
+      GroupAggregate loops=1 time=40
+        Sort loops=1 time=25
+          Seq Scan on orders loops=1 time=11
+      Seq Scan on orders loops=1 time=503
+    """
+  report = """
+    Total: 600.000 -> 575.000 (-25.000). All times are in milliseconds.
+
+     change  own before  own after  loops  lines  match      operator            notes
+    -50.000      50.000          -  1      3/-    removed    HashAggregate
+    +15.000           -     15.000  1      -/2    new        GroupAggregate
+     +4.000      10.000     14.000  1      2/3    uncertain  Sort                moved
+     +3.000     500.000    503.000  1      4/5    uncertain  Seq Scan on orders  alike
+     +2.000      30.000     32.000  1      1/1    matched    Append
+     +1.000      10.000     11.000  1      5/4    uncertain  Seq Scan on orders  alike
+
+    alike: the plans' shapes don't tell it from others like it, so loops and times chose
+    moved: it has the same name and table, but its inputs or its place changed
+    """
+  expect_report(before, after, report)
+}
+
 test "a step between a removed one and a new one is uncertain, even if they are too" {
   expect origins(
     "Sort\n  Hash\n    Hash loops=1 time=1\n      Scan on a",

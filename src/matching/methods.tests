@@ -27,6 +27,46 @@ test "nor does a Hash that has gone along with the join's method" {
   ) == "1, 6 moved, 4 alike, 5, 2 moved, 3 moved, 7 alike, 8"
 }
 
+test "scans go by their times when their joins trade methods and a Hash goes along" with scenarios {
+  before = """
+    Append loops=1 time=700
+      Hash Join loops=1 time=560
+        Seq Scan on customers loops=1 time=20
+        Hash loops=1 time=530
+          Seq Scan on orders loops=1 time=500
+      Nested Loop loops=1 time=65
+        Seq Scan on orders loops=1 time=10
+        Seq Scan on items loops=1 time=40
+    """
+  after = """
+    Append loops=1 time=722
+      Nested Loop loops=1 time=570
+        Seq Scan on customers loops=1 time=21
+        Seq Scan on orders loops=1 time=502
+      Hash Join loops=1 time=73
+        Seq Scan on items loops=1 time=43
+        Hash loops=1 time=15
+          Seq Scan on orders loops=1 time=10
+    """
+  report = """
+    Total: 700.000 -> 722.000 (+22.000). All times are in milliseconds.
+
+     change  own before  own after  loops  lines  match      operator               notes
+    +32.000      15.000     47.000  1      6/2    uncertain  Nested Loop            moved
+    -25.000      30.000      5.000  1      4/7    uncertain  Hash                   moved
+     +5.000      10.000     15.000  1      2/5    uncertain  Hash Join              moved
+     +4.000      75.000     79.000  1      1/1    matched    Append
+     +3.000      40.000     43.000  1      8/6    matched    Seq Scan on items
+     +2.000     500.000    502.000  1      5/4    uncertain  Seq Scan on orders     alike
+     +1.000      20.000     21.000  1      3/3    matched    Seq Scan on customers
+      0.000      10.000     10.000  1      7/8    uncertain  Seq Scan on orders     alike
+
+    alike: the plans' shapes don't tell it from others like it, so loops and times chose
+    moved: it has the same name and table, but its inputs or its place changed
+    """
+  expect_report(before, after, report)
+}
+
 test "a step still tells scans apart if it stays with its join, whose method has changed" {
   inputs = "\n  Aggregate\n    Scan on a\n  Scan on a"
   expect origins("Hash Join" + inputs, "Nested Loop" + inputs) == "1 replaced, 2, 3, 4"
