@@ -194,9 +194,10 @@ test "a replaced pair reads the same tables, whatever else has changed" (seed: u
 }
 
 fn match_without_last_doubts(before: Plan, after: Plan) -> Pairing {
-  var pairing = Pairing(before.size(), after.size())
-  pair_steps(edit pairing, steps_of(before, after))
-  pairing
+  steps = Steps(before, after)
+  var draft = Draft(steps)
+  pair_steps(edit draft, steps)
+  draft.finish(steps)
 }
 
 test "changed neighbors or tables put a match in doubt, and change no other row" (seed: u64) {

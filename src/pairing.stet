@@ -34,26 +34,8 @@ pub fn Pairing.pair(edit self, before: Size, after: Size) {
   @backward[after] = before
 }
 
-pub fn Pairing.is_paired(self, side: Side, at: Size) -> Bool {
-  match side {
-    :before => @forward[at] is not none
-    :after => @backward[at] is not none
-  }
-}
-
 pub fn Pairing.set_doubt(edit self, side: Side, at: Size, doubt: Doubt) {
   @doubts[(side, at)] = doubt
 }
 
-// Puts an earlier operator in doubt, along with its partner.
-pub fn Pairing.doubt_pair(edit self, before: Size, doubt: Doubt) {
-  @set_doubt(:before, before, doubt)
-  @set_doubt(:after, @forward[before] else panic("the operator is paired"), doubt)
-}
-
 pub fn Pairing.doubt(self, side: Side, at: Size) -> Doubt? { @doubts.get((side, at)) }
-
-// Whether its place or its name may have changed. One that's only like others has kept both.
-pub fn Pairing.has_changed(self, side: Side, at: Size) -> Bool {
-  @doubt(side, at) is some(:moved | :replaced)
-}

@@ -12,7 +12,8 @@
 // telling the new route from the old ones, so none of them is used.
 //
 // A class with a suspect in it has no landmarks, since its name may have passed to another step.
-import ./steps { Fingerprint, Step, fingerprint_of, marks_above, marks_below }
+import ./marks { Marks, Fingerprint, fingerprint_of, marks_above, marks_below }
+import ./steps { PerStep, StepId, StepSet, Steps }
 
 // Subplans that refer to each other can double the routes at each level, so the count has to stop.
 const too_many_routes = 1 << 30
@@ -28,13 +29,13 @@ fn Tally.has_landmarks(self) -> Bool { @is_balanced() and not @has_suspect }
 fn Tally.is_open(self) -> Bool { @before > 0 and @after > 0 and @before + @after > 2 }
 
 // `of_step` has each step's class, which is a position in `tallies`.
-type Classes { of_step: List<Size> = [], tallies: List<Tally> = [] }
+type Classes { of_step: PerStep<Size> = SideTable(), tallies: List<Tally> = [] }
 
 // Puts steps in the same class if they have the same key.
-fn Classes.by<K: Key + Copy + Owned>(steps: [Step], key: fn(Size) -> K) -> Classes {
+fn Classes.by<K: Key + Copy + Owned>(steps: Steps, key: fn(StepId) -> K) -> Classes {
   var classes = Classes {}, numbers = Map<K, Size>()
-  for at, step in steps {
-    class = numbers.get_or_insert(key(at), classes.tallies.size)
+  for id: StepId, step in steps.all {
+    class = numbers.get_or_insert(key(id), classes.tallies.size)
     if class == classes.tallies.size { classes.tallies.push(Tally {}) }
     match step.side {
       :before => classes.tallies[class].before += 1
@@ -48,75 +49,76 @@ fn Classes.by<K: Key + Copy + Owned>(steps: [Step], key: fn(Size) -> K) -> Class
   classes
 }
 
-fn Classes.marks(self, is_marked: fn(Tally) -> Bool) -> List<Fingerprint> {
-  @of_step.map(class => if is_marked(@tallies[class]) { fingerprint_of(class) } else { 0 })
+fn Classes.marks(self, is_marked: fn(Tally) -> Bool) -> Marks {
+  SideTable.filled_by(@of_step.items, class => {
+    if is_marked(@tallies[class]) { fingerprint_of(class) } else { 0 }
+  })
 }
 
-fn Classes.landmarks(self) -> List<Fingerprint> { @marks(tally => tally.has_landmarks()) }
+fn Classes.landmarks(self) -> Marks { @marks(tally => tally.has_landmarks()) }
 
-fn Classes.is_landmark(self, at: Size) -> Bool { @tallies[@of_step[at]].has_landmarks() }
+fn Classes.is_landmark(self, id: StepId) -> Bool { @tallies[@of_step[id]].has_landmarks() }
 
 // For each class, whether it may have gained or lost a route. Insertions never take a route away,
 // so if a class has as many in both plans, then so does each of its old members.
-fn Classes.rerouted(self, steps: [Step]) -> List<Bool> {
-  var routes_through = List.filled(steps.size, 1), gained = List.filled(@tallies.size, 0)
+fn Classes.rerouted(self, steps: Steps) -> List<Bool> {
+  var routes_through = steps.filled(1), gained = List.filled(@tallies.size, 0)
   var rerouted = List.filled(@tallies.size, false)
-  for at, step in steps {
+  for id: StepId, step in steps.all {
     routes = min(step.callers.sum(caller => routes_through[caller]), too_many_routes)
 
     // A step's first route isn't counted, since every inserted step has one.
     if routes <= 1 { continue }
-    class = @of_step[at]
+    class = @of_step[id]
     gained[class] += if step.side == :after { routes - 1 } else { 1 - routes }
     if routes == too_many_routes { rerouted[class] = true }
-    if not @tallies[class].has_landmarks() { routes_through[at] = routes }
+    if not @tallies[class].has_landmarks() { routes_through[id] = routes }
   }
 
   List.filled_by(@tallies.size, class => rerouted[class] or gained[class] != 0)
 }
 
-// For each step, whether to part it from its callers. Only landmarks are, since parting an inserted
-// step from its callers would cut off its inputs in just one of the plans.
-fn Classes.detached(self, rerouted: [Bool]) -> List<Bool> {
-  @of_step.map(class => rerouted[class] and @tallies[class].has_landmarks())
+// The steps to part from their callers. Only landmarks are, since parting an inserted step from its
+// callers would cut off its inputs in just one of the plans.
+fn Classes.detached(self, steps: Steps, rerouted: [Bool]) -> StepSet {
+  steps.set_where(id => rerouted[@of_step[id]] and @is_landmark(id))
 }
 
-fn Classes.split(self, steps: [Step], surroundings: fn(Size) -> Fingerprint) -> Classes {
-  Classes.by(steps, at => {
-    class = @of_step[at]
-    (class, if @tallies[class].is_open() { surroundings(at) } else { 0 })
+fn Classes.split(self, steps: Steps, surroundings: fn(StepId) -> Fingerprint) -> Classes {
+  Classes.by(steps, id => {
+    class = @of_step[id]
+    (class, if @tallies[class].is_open() { surroundings(id) } else { 0 })
   })
 }
 
-fn Classes.split_by_below(self, steps: [Step], marks: [Fingerprint]) -> Classes {
-  below = marks_below(steps, marks, @detached(@rerouted(steps)))
-  @split(steps, at => below[at])
+fn Classes.split_by_below(self, steps: Steps, marks: Marks) -> Classes {
+  below = marks_below(steps, marks, @detached(steps, @rerouted(steps)))
+  @split(steps, id => below[id])
 }
 
-fn Classes.split_by_above(self, steps: [Step]) -> Classes {
+fn Classes.split_by_above(self, steps: Steps) -> Classes {
   rerouted = @rerouted(steps)
-  above = marks_above(steps, @landmarks(), @detached(rerouted))
-  @split(steps, at => if rerouted[@of_step[at]] { 0 } else { above[at] })
+  above = marks_above(steps, @landmarks(), @detached(steps, rerouted))
+  @split(steps, id => if rerouted[@of_step[id]] { 0 } else { above[id] })
 }
 
-// Each list has an item for each step.
 pub data Shapes {
-  classes: List<Size>,
-  is_detached: List<Bool>,
-  is_relied_on: List<Bool>,  // It was a landmark when a class was split.
+  classes: PerStep<Size>,
+  detached: StepSet,   // The tops of the branches that may have gained or lost a reference.
+  relied_on: StepSet,  // The steps that were landmarks when a class was split.
 }
 
 // `tables` is from `table_marks`.
-pub fn classify(steps: [Step], tables: [Fingerprint]) -> Shapes {
+pub fn classify(steps: Steps, tables: Marks) -> Shapes {
   // Tables go first, since they stay the same through most changes of plan.
-  var classes = Classes.by(steps, at => steps[at].label()).split_by_below(steps, tables)
-  var is_relied_on = List.filled(steps.size, false)
+  var classes = Classes.by(steps, id => steps.all[id].label()).split_by_below(steps, tables)
+  var relied_on = StepSet {}
   loop {
     by_below = classes.split_by_below(steps, classes.landmarks())
     by_both = by_below.split_by_above(steps)
     if by_both.tallies.size == classes.tallies.size { break }
-    for at, edit is_used in is_relied_on {
-      if classes.is_landmark(at) or by_below.is_landmark(at) { is_used = true }
+    for id: StepId, _ in steps.all {
+      if classes.is_landmark(id) or by_below.is_landmark(id) { relied_on.add(id) }
     }
 
     classes = by_both
@@ -124,16 +126,19 @@ pub fn classify(steps: [Step], tables: [Fingerprint]) -> Shapes {
 
   // A suspect's references can change too, and that says no more about its callers.
   rerouted = classes.rerouted(steps)
-  is_detached =
-    classes.of_step.map(class => rerouted[class] and classes.tallies[class].is_balanced())
-  Shapes { classes: classes.of_step, is_detached, is_relied_on }
+  detached = steps.set_where(id => {
+    class = classes.of_step[id]
+    rerouted[class] and classes.tallies[class].is_balanced()
+  })
+
+  Shapes { classes: classes.of_step, detached, relied_on }
 }
 
 // Marks each step with its table, if both plans read that table equally often.
-pub fn table_marks(steps: [Step]) -> List<Fingerprint> {
-  var marks = Classes.by(steps, at => steps[at].table).marks(tally => tally.is_balanced())
-  for at, step in steps {
-    if step.operator.table is none { marks[at] = 0 }
+pub fn table_marks(steps: Steps) -> Marks {
+  var marks = Classes.by(steps, id => steps.all[id].table).marks(tally => tally.is_balanced())
+  for id: StepId, step in steps.all {
+    if not step.has_table() { marks[id] = 0 }
   }
 
   marks

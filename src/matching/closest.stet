@@ -1,13 +1,14 @@
 // Chooses among operators that only their times tell apart.
 import ../nanos { Nanos }
 import ../pairing { Side }
+import ./steps { Pair, StepId }
 
-pub data Candidate { side: Side, position: Size, own: Nanos }
+pub data Candidate { side: Side, id: StepId, own: Nanos }
 
-// Returns (before, after) positions, until one side has run out. Those that are left over are no
-// nearer in time than those that were chosen, so they're likely to be the ones that were inserted.
+// Makes pairs until one side has run out. Those that are left over are no nearer in time than those
+// that were chosen, so they're likely to be the ones that were inserted.
 // Equal times are paired first. The rest are paired in order, since times tend to drift together.
-pub fn closest_pairs(take candidates: List<Candidate>) -> List<(Size, Size)> {
+pub fn closest_pairs(take candidates: List<Candidate>) -> List<Pair> {
   candidates.sort_by(candidate => candidate.own)
   gaps = nearest_gaps(candidates)
   var equal = List<Candidate>(), near = List<Candidate>()
@@ -50,8 +51,8 @@ fn offer(edit offers: Heap<Offer>, sorted: [Candidate], low: Int, high: Int) {
   offers.push((sorted[high].own - sorted[low].own, low, high), is_nearer)
 }
 
-fn pairs_in_order(chosen: [Candidate]) -> List<(Size, Size)> {
+fn pairs_in_order(chosen: [Candidate]) -> List<Pair> {
   before = chosen.filter(candidate => candidate.side == :before)
   after = chosen.filter(candidate => candidate.side == :after)
-  List.filled_by(before.size, at => (before[at].position, after[at].position))
+  List.filled_by(before.size, at => (before[at].id, after[at].id))
 }

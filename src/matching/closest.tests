@@ -1,9 +1,15 @@
 // Returns the times that were paired.
 fn paired(before: [Int], after: [Int]) -> List<(Int, Int)> {
   var candidates = List<Candidate>()
-  for position, own in before { candidates.push(Candidate { side: :before, position, own }) }
-  for position, own in after { candidates.push(Candidate { side: :after, position, own }) }
-  closest_pairs(candidates).map(((earlier, later)) => (before[earlier], after[later])).sorted()
+  for at, own in before {
+    candidates.push(Candidate { side: :before, id: StepId(at), own })
+  }
+
+  for at, own in after {
+    candidates.push(Candidate { side: :after, id: StepId(at), own })
+  }
+
+  closest_pairs(candidates).map(((was, now)) => (before[Int(was)], after[Int(now)])).sorted()
 }
 
 expect paired([100, 110], [94, 5_000, 104]) == [(100, 94), (110, 104)]

@@ -1,40 +1,34 @@
 // Finds the pairs that a change in the joins' methods may have crossed.
 import splitmix
-import ../pairing { Pairing, Side }
-import ./steps { Fingerprint, Step, all_marks_below, marks_above }
+import ../pairing { Side }
+import ./draft { Draft }
+import ./marks { Fingerprint, Marks, marks_above, marks_below }
+import ./steps { Pair, PerStep, StepId, Steps }
 
 // `pairs` has the pairs that have no table of their own, and that are certain or alike. `sources`
 // stands for the paired tables below each step, so a join keeps it whatever its method.
-pub fn crossed_by_methods(
-  pairing: Pairing,
-  steps: [Step],
-  pairs: [(Size, Size)],
-  sources: [Fingerprint],
-) -> List<(Size, Size)> {
+pub fn crossed_by_methods(draft: Draft, steps: Steps, pairs: [Pair], sources: Marks) -> List<Pair> {
   sound = pairs.filter(((before, after)) => {
-    pairing.doubt(:before, before) is none or sources[before] == sources[after]
+    draft.doubt(before) is none or sources[before] == sources[after]
   })
 
   changed = with_changed_methods(steps, sound, sources)
   joins = pairs.filter(((before, after)) => {
-    pairing.doubt(:before, before) == :alike
+    draft.doubt(before) == :alike
       and sources[before] != sources[after]
-      and [before, after].all(at => steps[at].is_join() and changed.has(sources[at]))
+      and [before, after].all(id => steps.all[id].is_join() and changed.has(sources[id]))
   })
 
   joins + left_their_joins(steps, pairs, changed, sources)
 }
 
 // Returns the sources that each plan has a join of, apart from these pairs.
-fn with_changed_methods(
-  steps: [Step],
-  pairs: [(Size, Size)],
-  sources: [Fingerprint],
-) -> Set<Fingerprint> {
-  var is_left = steps.map(step => step.is_join()), by_side = [Set<Fingerprint>(), Set()]
+fn with_changed_methods(steps: Steps, pairs: [Pair], sources: Marks) -> Set<Fingerprint> {
+  var is_left = steps.filled_by(id => steps.all[id].is_join())
+  var by_side = [Set<Fingerprint>(), Set()]
   for (before, after) in pairs { (is_left[before], is_left[after]) = (false, false) }
-  for at, step in steps {
-    if is_left[at] { by_side[Int(step.side)].add(sources[at]) }
+  for id: StepId, step in steps.all {
+    if is_left[id] { by_side[Int(step.side)].add(sources[id]) }
   }
 
   by_side[0].intersection(by_side[1])
@@ -43,19 +37,19 @@ fn with_changed_methods(
 // A Hash or a Sort comes and goes with its join's method. So this returns the pairs with one input
 // that are below a changed join in just one plan, unless a scan below them says which they are.
 fn left_their_joins(
-  steps: [Step],
-  pairs: [(Size, Size)],
+  steps: Steps,
+  pairs: [Pair],
   changed: Set<Fingerprint>,
-  sources: [Fingerprint],
-) -> List<(Size, Size)> {
-  marks = List.filled_by(steps.size, at => {
-    if steps[at].is_join() and changed.has(sources[at]) { splitmix.mix(sources[at]) } else { 0 }
+  sources: Marks,
+) -> List<Pair> {
+  marks = steps.filled_by(id => {
+    if steps.all[id].is_join() and changed.has(sources[id]) { splitmix.mix(sources[id]) } else { 0 }
   })
 
-  fed = marks_above(steps, marks, List.filled(steps.size, false))
+  fed = marks_above(steps, marks)
   strays = pairs.filter(((before, after)) => {
     fed[before] != fed[after]
-      and [before, after].all(at => steps[at].input_count == 1 and sources[at] != 0)
+      and [before, after].all(id => steps.all[id].input_count == 1 and sources[id] != 0)
   })
 
   if strays.is_empty() { return [] }
@@ -64,11 +58,11 @@ fn left_their_joins(
 }
 
 // For each step, counts the scans below it that look like no other in their plan.
-fn lone_scans_below(steps: [Step]) -> List<u64> {
-  keys = steps.map(step => (step.side, step.label()))
+fn lone_scans_below(steps: Steps) -> PerStep<u64> {
+  keys = steps.filled_by(id => (steps.all[id].side, steps.all[id].label()))
   var counts = Map<(Side, Size), Int>()
-  for key in keys { counts.increment(key) }
-  all_marks_below(steps, List.filled_by(steps.size, at => {
-    u64(Int(steps[at].operator.table is not none and counts.get(keys[at]) == 1))
+  for key in keys.items { counts.increment(key) }
+  marks_below(steps, steps.filled_by(id => {
+    u64(Int(steps.all[id].has_table() and counts.get(keys[id]) == 1))
   }))
 }

@@ -25,7 +25,7 @@ pub fn origins(before_sketch: Str, after_sketch: Str) -> Text {
   }
 
   for at, node in before.nodes {
-    if pairing.is_paired(:before, at) { continue }
+    if pairing.forward[at] is not none { continue }
     found.push(with_doubt("removed {node.operator.line}", pairing.doubt(:before, at)))
   }
 

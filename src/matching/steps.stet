@@ -1,22 +1,32 @@
 // The operators of both plans in one list, which is how the matcher sees them.
-import splitmix
+import bitset { BitSet }
 import ../nanos { Nanos }
-import ../operator { Operator }
+import ../operator { Loops }
 import ../pairing { Side }
 import ../plan { Plan }
+
+// The earlier plan's steps come first, and each step comes after its callers.
+pub data Steps { all: List<Step> = [] }
+
+// The matcher knows a step by this alone, whichever plan it's in.
+pub type StepId = index of Steps.all
+
+// A step of the earlier plan, and its partner in the later one.
+pub type Pair = (StepId, StepId)
 
 // Texts are slow to look up again and again, so `title`, `table` and `alias` are numbers for them.
 // No number is used for two of those.
 pub data Step {
   side: Side,
-  position: Size,  // This is in its own plan.
-  operator: Operator,
+  position: Size,  // This is in its own plan, and is only for going from or to that plan.
   title: Size,
   table: Size?,
+  names_index_or_subquery: Bool = false,  // Its `table` is one of those, and not a real table.
   // This goes with the title, and only if it picks the step out from like scans.
   alias: Size? = none,
+  loops: Loops,
   own: Nanos,
-  callers: List<Size>,  // These are in the list of steps, and come before this one.
+  callers: List<StepId>,
   input_count: Size = 0,
   is_suspect: Bool = false,  // An earlier try at pairing found that it had moved or been replaced.
 }
@@ -24,28 +34,36 @@ pub data Step {
 // Steps that differ in this can be told apart without looking at any others.
 pub fn Step.label(self) -> Size { @alias else @title }
 
-pub fn Step.is_join(self) -> Bool { @input_count > 1 and @table is none }
+pub fn Step.has_table(self) -> Bool { @table is not none }
+
+pub fn Step.is_join(self) -> Bool { @input_count > 1 and not @has_table() }
 
 type Name = title(Text) | table(Text) | alias(title: Size, Text)
 
-// The earlier plan's steps come first.
-pub fn steps_of(before: Plan, after: Plan) -> List<Step> {
-  var steps = List<Step>(), numbers = Map<Name, Size>()
-  add_steps(edit steps, before, :before, edit numbers)
-  add_steps(edit steps, after, :after, edit numbers)
-  add_aliases(edit steps, edit numbers)
+pub fn Steps.new(before: Plan, after: Plan) -> Steps {
+  var steps = Steps {}, numbers = Map<Name, Size>()
+  steps.add_plan(before, :before, edit numbers)
+  steps.add_plan(after, :after, edit numbers)
+  steps.add_aliases(before, after, edit numbers)
   steps
 }
 
-fn add_steps(edit steps: List<Step>, plan: Plan, side: Side, edit numbers: Map<Name, Size>) {
-  top = steps.size
+fn Steps.add_plan(edit self, plan: Plan, side: Side, edit numbers: Map<Name, Size>) {
+  top = @all.size
   for position, node in plan.nodes {
     operator = node.operator
-    title = number_of(:title(operator.title()), edit numbers)
-    table = operator.table.map(name => number_of(:table(name), edit numbers))
-    callers = node.calls.map(call => Size(top + call.caller))
-    for caller in callers { steps[caller].input_count += 1 }
-    steps.push(Step { side, position, operator, title, table, own: plan.own[position], callers })
+    callers = node.calls.map(call => StepId(top + call.caller))
+    for caller in callers { @all[caller].input_count += 1 }
+    @all.push(Step {
+      side,
+      position,
+      title: number_of(:title(operator.title()), edit numbers),
+      table: operator.table.map(name => number_of(:table(name), edit numbers)),
+      names_index_or_subquery: operator.name is "Bitmap Index Scan" | "Subquery Scan",
+      loops: operator.loops,
+      own: plan.own[position],
+      callers,
+    })
   }
 }
 
@@ -55,52 +73,54 @@ fn number_of(take name: Name, edit numbers: Map<Name, Size>) -> Size {
 
 // Among scans with one name and table, an alias picks out two if they alone have it, one in each
 // plan. If there are no others, they're a pair without it.
-fn add_aliases(edit steps: [Step], edit numbers: Map<Name, Size>) {
-  var counts = List.filled(numbers.size, 0), holders = Map<Size, List<Size>>()
-  for step in steps { counts[step.title] += 1 }
-  for at, step in steps {
-    if counts[step.title] > 2 and step.operator.alias is some(alias) {
-      holders.get_or_insert(number_of(:alias(step.title, alias), edit numbers), []).push(at)
+fn Steps.add_aliases(edit self, before: Plan, after: Plan, edit numbers: Map<Name, Size>) {
+  var counts = List.filled(numbers.size, 0), holders = Map<Size, List<StepId>>()
+  for step in @all { counts[step.title] += 1 }
+  for id: StepId, step in @all {
+    plan = if step.side == :before { before } else { after }
+    if counts[step.title] > 2 and plan.nodes[step.position].operator.alias is some(alias) {
+      holders.get_or_insert(number_of(:alias(step.title, alias), edit numbers), []).push(id)
     }
   }
 
   for alias, group in holders {
-    if group is [first, second] and steps[first].side != steps[second].side {
-      for at in group { steps[at].alias = alias }
+    if group is [first, second] and @all[first].side != @all[second].side {
+      for id in group { @all[id].alias = alias }
     }
   }
 }
 
-// Stands for a collection of numbers. Fingerprints are combined by adding them, so the order of a
-// join's inputs makes no difference, and the empty collection is 0.
-pub type Fingerprint = u64
+// A value for each step.
+pub type PerStep<T> = SideTable<StepId, T>
 
-pub fn fingerprint_of(number: Size) -> Fingerprint { splitmix.mix(u64(number) + 1) }
+pub fn Steps.filled<T: Copy + Owned>(self, value: T) -> PerStep<T> { SideTable.filled(@all, value) }
 
-// For each step, combines the marks of all that it runs, directly or not. Here and in
-// `marks_above`, a detached step is treated as having no callers.
-pub fn marks_below(steps: [Step], marks: [Fingerprint], is_detached: [Bool]) -> List<Fingerprint> {
-  var below = List.filled(steps.size, u64(0))
-  for at, step in reverse steps {
-    if is_detached[at] { continue }
-    for caller in step.callers { below[caller] = below[caller] +% below[at] +% marks[at] }
-  }
-
-  below
+pub fn Steps.filled_by<T>(self, value: fn(StepId) -> T) -> PerStep<T> {
+  SideTable { items: List.filled_by(@all.size, at => value(StepId(at))) }
 }
 
-// The same, following every reference.
-pub fn all_marks_below(steps: [Step], marks: [Fingerprint]) -> List<Fingerprint> {
-  marks_below(steps, marks, List.filled(steps.size, false))
+// Each step's partner in these pairs, if it has one.
+pub fn Steps.partners_in(self, pairs: [Pair]) -> PerStep<StepId?> {
+  var partners = @filled<StepId?>(none)
+  for (before, after) in pairs { (partners[before], partners[after]) = (after, before) }
+  partners
 }
 
-// For each step, combines the marks of all that run it, directly or not.
-pub fn marks_above(steps: [Step], marks: [Fingerprint], is_detached: [Bool]) -> List<Fingerprint> {
-  var above = List.filled(steps.size, u64(0))
-  for at, step in steps {
-    if is_detached[at] { continue }
-    for caller in step.callers { above[at] = above[at] +% above[caller] +% marks[caller] }
+pub data StepSet { bits: BitSet = BitSet() }
+
+pub const no_steps = StepSet {}
+
+pub fn StepSet.has(self, id: StepId) -> Bool { @bits.has(Int(id)) }
+
+pub fn StepSet.is_empty(self) -> Bool { @bits.is_empty() }
+
+pub fn StepSet.add(edit self, id: StepId) { @bits.add(Size(id)) }
+
+pub fn Steps.set_where(self, is_member: fn(StepId) -> Bool) -> StepSet {
+  var members = StepSet {}
+  for id: StepId, _ in @all {
+    if is_member(id) { members.add(id) }
   }
 
-  above
+  members
 }

@@ -1,5 +1,4 @@
 import random { Rng }
-import ../operator { Operator }
 
 // With so many scans and tables, the search takes several batches.
 const tableless_count = 100
@@ -7,26 +6,24 @@ const plan_size = 400
 const table_count = 250
 
 // The steps that have no table come first. One step in four has a second caller.
-fn add_random_plan(edit steps: List<Step>, edit rng: Rng, side: Side) {
-  top = steps.size
+fn add_random_plan(edit steps: Steps, edit rng: Rng, side: Side) {
+  top = steps.all.size
   for position in 0..plan_size {
     table: Size? = if position < tableless_count { none } else { rng.below(table_count) }
-    written: Text? = table.map(number => "t{number}")
-    operator = Operator { line: position + 1, name: "Step", table: written, loops: 1, per_loop: 0 }
     caller_count = if position == 0 { 0 } else { 1 + Int(rng.below(4) == 0) }
-    callers = List.filled_by(caller_count, _ => Size(top + rng.below(position)))
-    steps.push(Step { side, position, operator, title: table_count, table, own: 0, callers })
+    callers = List.filled_by(caller_count, _ => StepId(top + rng.below(position)))
+    steps.all.push(Step { side, position, title: table_count, table, loops: 1, own: 0, callers })
   }
 }
 
 // Returns the steps of two plans, and the tables that are at or below each.
-fn random_steps(edit rng: Rng) -> (List<Step>, List<Set<Text>>) {
-  var steps = List<Step>()
+fn random_steps(edit rng: Rng) -> (Steps, PerStep<Set<Size>>) {
+  var steps = Steps {}
   for side in Side.all { add_random_plan(edit steps, edit rng, side) }
-  var below = List.filled(steps.size, Set<Text>())
-  for at, step in reverse steps {
-    if step.operator.table is some(table) { below[at].add(table) }
-    for caller in step.callers { below[caller] = below[caller].union(below[at]) }
+  var below = steps.filled(Set<Size>())
+  for id: StepId, step in reverse steps.all {
+    if step.table is some(table) { below[id].add(table) }
+    for caller in step.callers { below[caller] = below[caller].union(below[id]) }
   }
 
   (steps, below)
@@ -35,20 +32,20 @@ fn random_steps(edit rng: Rng) -> (List<Step>, List<Set<Text>>) {
 test "two steps have the same fingerprint just if they have the same tables" (seed: u64) {
   var rng = random.new(seed)
   (steps, below) = random_steps(edit rng)
-  sets = table_sets(steps)
-  named = below.map(tables => tables.keys().sorted())
-  both = Set.of(List.filled_by(steps.size, at => (sets[at], named[at])))
+  sets = table_sets(steps).items
+  named = below.items.map(tables => tables.keys().sorted())
+  both = Set.of(List.filled_by(sets.size, at => (sets[at], named[at])))
   expect Set.of(sets).size == both.size and Set.of(named).size == both.size
-  expect every at in 0..steps.size { (sets[at] == 0) == below[at].is_empty() }
+  expect every at in 0..sets.size { (sets[at] == 0) == named[at].is_empty() }
 }
 
 test "it finds the same pairs as a set of tables for each step would" (seed: u64) {
   var rng = random.new(seed)
   (steps, below) = random_steps(edit rng)
-  var partners = List.filled_by(tableless_count, at => Size(plan_size + at))
+  var partners = List.filled_by(tableless_count, at => StepId(plan_size + at))
   if rng.below(2) == 0 { rng.shuffle(edit partners) }
-  pairs = List.filled_by(tableless_count, at => (Size(at), partners[at]))
-  expect below[0].intersection(below[plan_size]).size > batch_size
+  pairs = List.filled_by(tableless_count, at => (StepId(at), partners[at]))
+  expect below.items[0].intersection(below.items[plan_size]).size > batch_size
   expect over_other_tables(steps, pairs) == pairs.filter(((before, after)) => {
     below[before].size > 0 and below[after].size > 0 and not below[before].has_any(below[after])
   })
