@@ -151,7 +151,7 @@ fn tableless_pair(row: Row, before: Model) -> (Size, Size)? {
   if before.operators[earlier].title.contains(" on ") { none } else { (earlier, later) }
 }
 
-fn is_between_removed_and_new(row: Row, rows: [Row], before: Model, after: Model) -> Bool {
+fn meets_neighbor_rule(row: Row, rows: [Row], before: Model, after: Model) -> Bool {
   (earlier, later) = tableless_pair(row, before) else return false
   removed = rows.filter(other => other.after is none).filter_map(other => other.before)
   new = rows.filter(other => other.before is none).filter_map(other => other.after)
@@ -160,7 +160,7 @@ fn is_between_removed_and_new(row: Row, rows: [Row], before: Model, after: Model
       and new.any(id => after.is_input(id, later)))
 }
 
-fn is_over_other_tables(row: Row, before: Model, after: Model) -> Bool {
+fn meets_disjoint_tables_rule(row: Row, before: Model, after: Model) -> Bool {
   (earlier, later) = tableless_pair(row, before) else return false
   (was, now) = (before.tables(earlier), after.tables(later))
   not was.is_empty() and not now.is_empty() and not was.has_any(now)
@@ -171,7 +171,7 @@ test "no step is matched if the tables below it have all changed" (seed: u64) {
   for _ in 0..plans_per_seed {
     (before, after) = rival_edits(edit rng)
     for row in rows_by_id(before, after).filter(is_matched) {
-      expect not is_over_other_tables(row, before, after)
+      expect not meets_disjoint_tables_rule(row, before, after)
     }
   }
 }
@@ -193,33 +193,36 @@ test "a replaced pair reads the same tables, whatever else has changed" (seed: u
   }
 }
 
-fn match_without_last_doubts(before: Plan, after: Plan) -> Pairing {
-  steps = Steps(before, after)
-  var draft = Draft(steps)
-  pair_steps(edit draft, steps)
-  draft.finish(steps)
+fn match_without_last_rules(before: Plan, after: Plan) -> Pairing {
+  var matcher = Matcher(Steps(before, after))
+  matcher.choose_partners()
+  matcher.draft.finish(matcher.steps)
 }
 
-test "changed neighbors or tables put a match in doubt, and change no other row" (seed: u64) {
+test "the neighbor and disjoint-tables rules put a match in doubt, and change no other row" (
+  seed: u64,
+) {
   var rng = random.new(seed)
   for _ in 0..plans_per_seed {
     (before, after) = rival_edits(edit rng)
-    rows = rows_from(match_without_last_doubts, before, after)
+    rows = rows_from(match_without_last_rules, before, after)
     expect rows_by_id(before, after) == rows.map(row => {
-      has_moved = is_between_removed_and_new(row, rows, before, after)
-        or is_over_other_tables(row, before, after)
+      has_moved = meets_neighbor_rule(row, rows, before, after)
+        or meets_disjoint_tables_rule(row, before, after)
       Row { ..row, doubt: if is_matched(row) and has_moved { some(:moved) } else { row.doubt } }
     })
   }
 }
 
-test "insertions and swaps put no match in doubt by its neighbors or its tables" (seed: u64) {
+test "insertions and swaps put no match in doubt by the neighbor or disjoint-tables rule" (
+  seed: u64,
+) {
   var rng = random.new(seed)
   for _ in 0..plans_per_seed {
     (before, edited) = plan_and_edit(edit rng)
     var after = copy edited
     after.change_times(edit rng)
-    expect rows_by_id(before, after) == rows_from(match_without_last_doubts, before, after)
+    expect rows_by_id(before, after) == rows_from(match_without_last_rules, before, after)
   }
 }
 

@@ -11,7 +11,8 @@
 // landmarks above it, whatever the subplan is called and even if it wasn't one before. There's no
 // telling the new route from the old ones, so none of them is used.
 //
-// A class with a suspect in it has no landmarks, since its name may have passed to another step.
+// A class has no landmarks if a step in it was set aside, since that step's name may have passed to
+// another.
 import ./marks { Marks, Fingerprint, fingerprint_of, marks_above, marks_below }
 import ./steps { PerStep, StepId, StepSet, Steps }
 
@@ -19,11 +20,11 @@ import ./steps { PerStep, StepId, StepSet, Steps }
 const too_many_routes = 1 << 30
 
 // How many members a class has in each plan.
-type Tally { before: Size = 0, after: Size = 0, has_suspect: Bool = false }
+type Tally { before: Size = 0, after: Size = 0, has_step_set_aside: Bool = false }
 
 fn Tally.is_balanced(self) -> Bool { @before == @after }
 
-fn Tally.has_landmarks(self) -> Bool { @is_balanced() and not @has_suspect }
+fn Tally.has_landmarks(self) -> Bool { @is_balanced() and not @has_step_set_aside }
 
 // A class that's a pair already is left alone, or an edit elsewhere in the plan could part it.
 fn Tally.is_open(self) -> Bool { @before > 0 and @after > 0 and @before + @after > 2 }
@@ -42,7 +43,7 @@ fn Classes.by<K: Key + Copy + Owned>(steps: Steps, key: fn(StepId) -> K) -> Clas
       :after => classes.tallies[class].after += 1
     }
 
-    if step.is_suspect { classes.tallies[class].has_suspect = true }
+    if step.is_set_aside { classes.tallies[class].has_step_set_aside = true }
     classes.of_step.push(class)
   }
 
@@ -124,7 +125,8 @@ pub fn classify(steps: Steps, tables: Marks) -> Shapes {
     classes = by_both
   }
 
-  // A suspect's references can change too, and that says no more about its callers.
+  // A step that was set aside is detached too, since a change in its references says no more about
+  // its callers than a landmark's does.
   rerouted = classes.rerouted(steps)
   detached = steps.set_where(id => {
     class = classes.of_step[id]

@@ -1,13 +1,17 @@
-// Finds the pairs that a change in the joins' methods may have crossed.
+// Finds the pairs that a change in the joins' methods may have crossed. Two joins that trade
+// methods look like two that trade inputs, and so do the steps that they bring.
 import splitmix
 import ../pairing { Side }
 import ./draft { Draft }
 import ./marks { Fingerprint, Marks, marks_above, marks_below }
 import ./steps { Pair, PerStep, StepId, Steps }
 
-// `pairs` has the pairs that have no table of their own, and that are certain or alike. `sources`
-// stands for the paired tables below each step, so a join keeps it whatever its method.
-pub fn crossed_by_methods(draft: Draft, steps: Steps, pairs: [Pair], sources: Marks) -> List<Pair> {
+// `sources` stands for the paired tables below each step, so a join keeps it whatever its method.
+pub fn crossed_by_methods(draft: Draft, steps: Steps, sources: Marks) -> List<Pair> {
+  pairs = draft.pairs().filter(((before, _)) => {
+    not steps.all[before].has_table() and not draft.has_changed(before)
+  })
+
   sound = pairs.filter(((before, after)) => {
     draft.doubt(before) is none or sources[before] == sources[after]
   })

@@ -28,7 +28,7 @@ pub data Step {
   own: Nanos,
   callers: List<StepId>,
   input_count: Size = 0,
-  is_suspect: Bool = false,  // An earlier try at pairing found that it had moved or been replaced.
+  is_set_aside: Bool = false,  // An earlier try found that it had moved or been replaced.
 }
 
 // Steps that differ in this can be told apart without looking at any others.

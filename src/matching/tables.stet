@@ -36,9 +36,9 @@ pub fn table_sets(steps: Steps) -> Marks {
   sets
 }
 
-// Returns the pairs that have tables below both of their steps, but no table below both. The pairs'
-// steps have no tables of their own, and each is in just one pair.
-pub fn over_other_tables(steps: Steps, pairs: [Pair]) -> List<Pair> {
+// The disjoint-tables rule. Returns the pairs that have tables below both of their steps, but no
+// table below both. The pairs' steps have no tables of their own, and each is in just one pair.
+pub fn with_disjoint_tables(steps: Steps, pairs: [Pair]) -> List<Pair> {
   var reach = Reach(steps)
   readers = readers_by_table(steps, _ => true)
   has_tables = reach.has_any(readers)

@@ -46,7 +46,7 @@ test "it finds the same pairs as a set of tables for each step would" (seed: u64
   if rng.below(2) == 0 { rng.shuffle(edit partners) }
   pairs = List.filled_by(tableless_count, at => (StepId(at), partners[at]))
   expect below.items[0].intersection(below.items[plan_size]).size > batch_size
-  expect over_other_tables(steps, pairs) == pairs.filter(((before, after)) => {
+  expect with_disjoint_tables(steps, pairs) == pairs.filter(((before, after)) => {
     below[before].size > 0 and below[after].size > 0 and not below[before].has_any(below[after])
   })
 }
