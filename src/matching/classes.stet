@@ -13,7 +13,7 @@
 //
 // A class has no landmarks if a step in it was set aside, since that step's name may have passed to
 // another.
-import ./marks { Marks, Fingerprint, fingerprint_of, marks_above, marks_below }
+import ./marks { Fingerprint, Marks, fingerprint_of, marks_above, marks_below }
 import ./steps { PerStep, StepId, StepSet, Steps }
 
 // Subplans that refer to each other can double the routes at each level, so the count has to stop.

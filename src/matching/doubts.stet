@@ -13,9 +13,8 @@ pub fn add_doubts(edit draft: Draft, steps: Steps, detached: StepSet) {
   draft.doubt_pairs(with_changed_sources(draft, steps, detached))
   draft.doubt_pairs(with_changed_nesting(draft, steps, detached))
   doubt_nesting_across_references(edit draft, steps)
-  draft.doubt_pairs(
-    crossed_by_methods(draft, steps, marks_below(steps, source_marks(draft, steps)))
-  )
+  sources = marks_below(steps, source_marks(draft, steps))
+  draft.doubt_pairs(crossed_by_methods(draft, steps, sources))
 }
 
 // A step that was set aside stays in doubt, even if what cast the doubt on it is only a guess now.

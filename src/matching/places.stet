@@ -19,15 +19,15 @@ pub fn misplaced(steps: Steps, draft: Draft) -> Misplaced {
   certain = draft.certain_pairs()
   partners = steps.partners_in(certain)
   places = nearest_above(steps, partners)
-  suspects = certain.filter(((before, after)) => places[before] != places[after])
-  if suspects.is_empty() { return Misplaced {} }
+  displaced = certain.filter(((before, after)) => places[before] != places[after])
+  if displaced.is_empty() { return Misplaced {} }
 
-  by_any_route = search(steps, partners, suspects)
+  by_any_route = search(steps, partners, displaced)
   excused = with_other_references(steps, draft.partners, id => {
     partners[id] is not none and not by_any_route.has(id)
   })
 
-  search(steps, partners, suspects, excused)
+  search(steps, partners, displaced, excused)
 }
 
 // For each step, stands for the nearest pair on each route above it. If both sides of a pair have
@@ -82,16 +82,16 @@ fn side_with_more_references(steps: Steps) -> Side? {
   if gained > 0 { :after } else if gained < 0 { :before } else { none }
 }
 
-// Finds the pairs that are above a suspect in just one plan, by a route that enters no excused
-// branch.
+// Finds the pairs that are above one of the `displaced` pairs in just one plan, by a route that
+// enters no excused branch.
 fn search(
   steps: Steps,
   partners: PerStep<StepId?>,
-  suspects: [Pair],
+  displaced: [Pair],
   excused: StepSet = no_steps,
 ) -> Misplaced {
   var found = Misplaced {}, by_any = Reach(steps), by_unexcused = Reach(steps)
-  for batch in suspects.chunks(batch_size) {
+  for batch in displaced.chunks(batch_size) {
     groups: List<List<StepId>> = batch.map(((before, after)) => [before, after])
     by_any.pass_up(groups, (_, _) => true)
     by_unexcused.pass_up(groups, (id, _) => not excused.has(id))

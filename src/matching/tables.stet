@@ -42,11 +42,11 @@ pub fn with_disjoint_tables(steps: Steps, pairs: [Pair]) -> List<Pair> {
   var reach = Reach(steps)
   readers = readers_by_table(steps, _ => true)
   has_tables = reach.has_any(readers)
-  suspects = pairs.filter(((before, after)) => has_tables[before] and has_tables[after])
+  over_tables = pairs.filter(((before, after)) => has_tables[before] and has_tables[after])
 
   // A step has a partner until the two are found to share a table. It's done once no step from it
   // up has one, and later batches stop there.
-  var partner = steps.partners_in(suspects), is_done = steps.filled(false)
+  var partner = steps.partners_in(over_tables), is_done = steps.filled(false)
 
   in_both = readers.filter(group => group.any(id => steps.all[id].side != steps.all[group[0]].side))
   for batch in in_both.chunks(batch_size) {
@@ -60,10 +60,10 @@ pub fn with_disjoint_tables(steps: Steps, pairs: [Pair]) -> List<Pair> {
     }
   }
 
-  suspects.filter(((before, _)) => partner[before] is not none)
+  over_tables.filter(((before, _)) => partner[before] is not none)
 }
 
-// For each table, those of the steps that read it that count.
+// For each table, the steps that read it, leaving out those that `counts` rejects.
 fn readers_by_table(steps: Steps, counts: fn(Step) -> Bool) -> List<List<StepId>> {
   var readers = Map<Size, List<StepId>>()
   for id: StepId, step in steps.all {
