@@ -1,5 +1,6 @@
 // One step of a query plan, as its line describes it.
 import ./nanos { Elapsed, Nanos, Total }
+import ./problem { Problem }
 
 pub type Loops = Int where it >= 0
 
@@ -25,4 +26,26 @@ pub fn Operator.total(self) -> Nanos {
 
 pub fn Operator.title(self) -> Text {
   if @table is some(table) { "{@name} on {table}" } else { @name }
+}
+
+// Cuts the words of a title at the first `on`, in either format. Returns the name, and the words
+// after `on`, which begin with the table. There are none of those if there's no `on`.
+pub fn cut_title(words: [Str]) -> (Text, [Str]) {
+  name = words[..words.find("on") else words.size]
+  if name.is_empty() { fail Problem.no_name }
+  if words.size == name.size + 1 { fail Problem.no_table }
+  (name.join(" "), words[min(name.size + 1, words.size)..])
+}
+
+// Makes the operator that a line gives, in either format, unless its total is too long.
+pub fn Operator.new(
+  line: Int,
+  take name: Text,
+  take table: Text?,
+  loops: Loops,
+  per_loop: Elapsed,
+  take alias: Text? = none,
+) -> Operator {
+  if per_loop.checked_mul(loops) is none { fail Problem.total_too_long }
+  Operator { line, name, table, alias, loops, per_loop }
 }

@@ -1,7 +1,7 @@
-// Reads one line of a plan, without looking at the lines around it.
-import unicode
+// Reads one line of a plan in our own format, without looking at the lines around it.
+import ./blanks { check_line_end, indentation_size, starts_visibly }
 import ./nanos { Elapsed }
-import ./operator { Loops, Operator }
+import ./operator { Loops, Operator, cut_title }
 import ./problem { Problem }
 
 const spaces_per_level = 2
@@ -46,45 +46,12 @@ pub fn read_line(bytes: [u8], number: Int) -> Line? {
   Line { depth, item }
 }
 
-// Counts every kind of blank, so that a pasted no-break or zero-width space can't pass for part of
-// a name, and hide the spaces after it.
-pub fn indentation_size(text: Str) -> Size {
-  var size = 0
-  for char in text.chars {
-    if not is_blank(char) { break }
-    size += char.utf8_size()
-  }
-
-  size
-}
-
-pub fn is_blank(char: Char) -> Bool { char.is_space() or unicode.is_default_ignorable(char) }
-
-// An editor may show what follows a CR as a line of its own, which a comment would swallow.
-pub fn check_line_end(line: Str) {
-  (_, some(rest)) = line.cut('\r') else return
-  if indentation_size(rest) < rest.size { fail Problem.text_after_cr }
-}
-
 // Marks such as `|- ` stand for levels, which would be lost if they were read as part of a name.
 fn draws_branch(line: [u8]) -> Bool {
   (first, _) = line.decode_char(line.skip(0, " ")) else panic("the line is UTF-8, and isn't blank")
   is_arrow = first is '\u{2190}'..='\u{21ff}'
   is_box_drawing = first is '\u{2500}'..='\u{257f}'
   first is '|' | '`' | '\\' | '-' | '+' | '>' or is_arrow or is_box_drawing
-}
-
-const blank_braille = '\u{2800}'
-
-// A character that isn't drawn would hide any spaces after it, as a color code does.
-pub fn starts_visibly(content: [u8]) -> Bool {
-  claim if result { content.size > 0 and content[0] > ' ' }
-
-  (first, _) = content.decode_char(0) else panic("the line is UTF-8, and isn't blank")
-  content[0] > ' '
-    and unicode.is_printable(first)
-    and unicode.char_width(first) > 0
-    and first != blank_braille
 }
 
 fn depth_of(indentation: [u8]) -> Size {
@@ -99,16 +66,13 @@ fn depth_of(indentation: [u8]) -> Size {
 // Reads `NAME [on TABLE] loops=COUNT time=MILLISECONDS`. A name or a table may be several words.
 fn read_operator(words: [Str], line: Int) -> Operator {
   title = words[..words.find_where(word => word.has('=')) else words.size]
-  name = title[..title.find("on") else title.size]
-  if name.is_empty() { fail Problem.no_name }
-  if title.size == name.size + 1 { fail Problem.no_table }
-  table: Text? = if name.size < title.size { title[name.size + 1..].join(" ") } else { none }
+  (name, after_on) = cut_title(title)
+  table: Text? = if after_on.is_empty() { none } else { after_on.join(" ") }
 
   fields = read_fields(words[title.size..])
   loops = fields.loops else fail Problem.no_loops
   per_loop = fields.time else fail Problem.no_time
-  if per_loop.checked_mul(loops) is none { fail Problem.total_too_long }
-  Operator { line, name: name.join(" "), table, loops, per_loop }
+  Operator(line, name, table, loops, per_loop)
 }
 
 fn read_subplan_item(word: Str, rest: [Str]) -> Item {

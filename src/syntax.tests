@@ -1,3 +1,4 @@
+import unicode
 import ./operator { Operator }
 import ./problem { Problem }
 

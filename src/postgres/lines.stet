@@ -1,8 +1,8 @@
 // Reads one line of PostgreSQL's EXPLAIN ANALYZE output, without looking at the lines around it.
+import ../blanks { check_line_end, indentation_size, starts_visibly, trim_blanks }
 import ../nanos
-import ../operator { Operator }
+import ../operator { Operator, cut_title }
 import ../problem { Problem }
-import ../syntax { check_line_end, indentation_size, is_blank, starts_visibly }
 import ./mentions { mentions }
 
 const arrow = "->"
@@ -65,15 +65,6 @@ fn read_label(content: Str) -> Kind? {
   }
 }
 
-pub fn trim_blanks(text: Str) -> Str {
-  var content = text[indentation_size(text)..]
-  loop {
-    var shorter = content
-    if not (shorter.next_back() is some(last) and is_blank(last)) { return content }
-    content = shorter
-  }
-}
-
 // Returns the column of the first character from here on that isn't a space. It has to be drawn.
 fn skip_spaces(text: Str, from: Size) -> Size {
   column = text.bytes.skip(from, " ")
@@ -90,16 +81,13 @@ fn read_named(text: Str, from: Size, line: Int) -> Named {
   (title, timing) = cut_timing(trim_blanks(text[column..])) else fail Problem.no_timing
   if has_timing(outside(`"`, title)) { fail Problem.joined_lines }
   words = split_outside_quotes(without_costs(title), ' ')
-  name = words[..words.find("on") else words.size]
-  if name.is_empty() { fail Problem.no_name }
-  if words.size == name.size + 1 { fail Problem.no_table }
-  table: Text? = words.get(name.size + 1).map(word => Text(word))
-  alias = table.map(written => alias_of(written, words.get(name.size + 2)))
+  (name, after_on) = cut_title(words)
+  table: Text? = after_on.first().map(word => Text(word))
+  alias = table.map(written => alias_of(written, after_on.get(1)))
 
   loops = timing.loops.parse_digits(10) else fail Problem.bad_loops
   per_loop = nanos.read(timing.per_loop) else fail Problem.bad_time
-  if per_loop.checked_mul(loops) is none { fail Problem.total_too_long }
-  Named { operator: Operator { line, name: name.join(" "), table, alias, loops, per_loop }, column }
+  Named { operator: Operator(line, name, table, loops, per_loop, alias), column }
 }
 
 // PostgreSQL leaves out an alias that's the table's name, and numbers one that's used again. It

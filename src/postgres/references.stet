@@ -1,6 +1,7 @@
 // Works out who ran each CTE and InitPlan. PostgreSQL often lists one under another operator.
+import ../blanks { trim_blanks }
 import ../problem { Refusal }
-import ./lines { trim_blanks, without_quotes }
+import ./lines { without_quotes }
 import ./listing { Listing }
 import ./mentions { mentions }
 
