@@ -4,6 +4,7 @@ import ../nanos
 import ../operator { Operator, cut_title }
 import ../problem { Problem }
 import ./mentions { mentions }
+import ./quotes { any_quote, name_quote, outside, split_names, without_quotes }
 
 const arrow = "->"
 
@@ -79,8 +80,8 @@ fn read_named(text: Str, from: Size, line: Int) -> Named {
   column = skip_spaces(text, from)
   check_line_end(text)
   (title, timing) = cut_timing(trim_blanks(text[column..])) else fail Problem.no_timing
-  if has_timing(outside(`"`, title)) { fail Problem.joined_lines }
-  words = split_outside_quotes(without_costs(title), ' ')
+  if has_timing(outside(name_quote, title)) { fail Problem.joined_lines }
+  words = split_names(without_costs(title), ' ')
   (name, after_on) = cut_title(words)
   table: Text? = after_on.first().map(word => Text(word))
   alias = table.map(written => alias_of(written, after_on.get(1)))
@@ -93,14 +94,12 @@ fn read_named(text: Str, from: Size, line: Int) -> Named {
 // PostgreSQL leaves out an alias that's the table's name, and numbers one that's used again. It
 // adds quotes only where they're needed, so `"order"` is followed by `order_1`.
 fn alias_of(table: Str, written: Str?) -> Text {
-  alias = written else return without_quotes(split_outside_quotes(table, '.').last() else table)
+  alias = written else return without_quotes(split_names(table, '.').last() else table)
   name = without_quotes(alias)
   (stem, some(ending)) = name.cut_last('_') else return name
   is_numbered = not stem.is_empty() and ending.parse_digits(10) is not none
   if is_numbered { stem } else { name }
 }
-
-pub fn without_quotes(name: Str) -> Str { name.strip_prefix(`"`)?.strip_suffix(`"`) else name }
 
 type Timing { per_loop: Str, loops: Str }
 
@@ -119,19 +118,6 @@ fn has_timing(text: Str) -> Bool {
   text.contains("(actual time=") or text.contains("(never executed)")
 }
 
-const any_quote = ascii_set("'\"")
-
-// Returns a text with nothing left inside these quotes. One that isn't closed runs to the end.
-fn outside(quotes: AsciiSet, text: Str) -> Text {
-  var kept = "", rest = text
-  while rest.bytes.find_in(quotes) is some(at) {
-    kept.add(rest[..at + 1])
-    rest = rest[at + 1..].cut(rest[at]).1 else ""
-  }
-
-  kept + rest
-}
-
 fn without_costs(title: Str) -> Str {
   (before, inside) = cut_parentheses(title.trim_end()) else return title
   if inside.starts_with("cost=") { before } else { title }
@@ -144,19 +130,4 @@ fn cut_parentheses(text: Str) -> (Str, Str)? {
   (before, some(inside)) = (try text.strip_suffix(")")).cut_last('(') else return none
   if inside.bytes.find_in(closers) is not none { return none }
   (before, inside)
-}
-
-// Splits a text at the separators that are outside double quotes, and drops the empty parts.
-fn split_outside_quotes(text: Str, separator: u8) -> List<Str> {
-  var parts = List<Str>(), start = 0, is_quoted = false
-  for at, byte in text.bytes {
-    if byte == '"' { is_quoted = not is_quoted }
-    if byte == separator and not is_quoted {
-      parts.push(text[start..at])
-      start = at + 1
-    }
-  }
-
-  parts.push(text[start..])
-  parts.filter(found => not found.is_empty())
 }

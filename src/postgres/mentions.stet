@@ -1,4 +1,5 @@
 // Finds the words that stand for InitPlans, in a label or in an operator's details.
+import ./quotes { any_quote, quotation_end }
 
 const word_bytes = ascii_set_where(byte => byte.is_letter() or byte.is_digit() or byte is '_' | '$')
 
@@ -18,14 +19,10 @@ pub fn mentions(text: Str) -> List<Str> {
   found
 }
 
-// A token is a quotation, a word or any other character. A doubled quote reads as two quotations.
+// A token is a quotation, a word or any other character.
 fn token_end(text: Str, start: Size) -> Size {
-  first = text[start]
-  if first is not '\'' | '"' { return max(word_end(text, start), start + 1) }
-
-  // A string may have line breaks in it, but a stray quote mustn't hide the lines that follow.
-  rest = text.bytes[start + 1..]
-  start + 1 + (rest.find(first).map(size => size + 1) else rest.find_or_end('\n'))
+  if any_quote.has(text[start]) { return quotation_end(text, start) }
+  max(word_end(text, start), start + 1)
 }
 
 fn word_end(text: Str, start: Size) -> Size {

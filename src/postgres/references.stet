@@ -1,9 +1,8 @@
 // Works out who ran each CTE and InitPlan. PostgreSQL often lists one under another operator.
-import ../blanks { trim_blanks }
 import ../problem { Refusal }
-import ./lines { without_quotes }
 import ./listing { Listing }
 import ./mentions { mentions }
+import ./quotes { as_in_label }
 
 // Returns the positions of each operator that refers to a subplan, and of that subplan's top.
 // They're in the file's order, and none is repeated.
@@ -12,7 +11,7 @@ pub fn find_references(listing: Listing) -> List<(Size, Size)> {
   var references = Set<(Size, Size)>()
   for at, entry in listing.entries {
     if entry.operator.name == "CTE Scan" and entry.operator.table is some(table) {
-      cte = subplans.nearest_cte(unquoted(table), at, listing)
+      cte = subplans.nearest_cte(as_in_label(table), at, listing)
         else fail Refusal { line: entry.operator.line, problem: :unknown_cte }
       references.add((at, cte))
     }
@@ -78,6 +77,3 @@ fn Subplans.nearest_cte(self, name: Str, scan: Size, listing: Listing) -> Size? 
 
   none
 }
-
-// Returns a name as a label gives it, with no quotes, and no blanks at either end.
-fn unquoted(name: Str) -> Text { trim_blanks(without_quotes(name)).replace(`""`, `"`) }
