@@ -1,4 +1,6 @@
 // Turns a pairing into the report's rows, in order of their change in own time.
+part ranking_rules
+
 import ./nanos { Nanos }
 import ./pairing { Doubt, Pairing }
 import ./plan { Plan }
@@ -7,27 +9,8 @@ import ./plan { Plan }
 // removed has no `after`.
 pub data Row { before: Size?, after: Size?, change: Nanos, doubt: Doubt? }
 
-pub spec fn own_time(plan: Plan, position: Size?) -> Int {
-  if position is some(at) and at < plan.own.size { plan.own[at] } else { 0 }
-}
-
-spec fn magnitude(change: Int) -> Int { max(change, -change) }
-
-spec fn follows(row: Row, pairing: Pairing) -> Bool {
-  match (row.before, row.after) {
-    (_, some(at)) => {
-      at < pairing.backward.size
-        and row.before == pairing.backward[at]
-        and row.doubt == pairing.doubt(:after, at)
-    }
-    (some(at), none) => {
-      at < pairing.forward.size
-        and pairing.forward[at] is none
-        and row.doubt == pairing.doubt(:before, at)
-    }
-    (none, none) => false
-  }
-}
+// Rows are shown in rising order of this.
+pub fn sort_key(change: Nanos) -> (Nanos, Nanos) { (-change.abs(), -change) }
 
 pub fn rank(before: Plan, after: Plan, pairing: Pairing) -> List<Row> {
   require pairing.forward.size == before.size() and pairing.backward.size == after.size()
@@ -46,15 +29,8 @@ pub fn rank(before: Plan, after: Plan, pairing: Pairing) -> List<Row> {
 
   claim result.sum(row => row.change) == after.total() - before.total()
 
-  // The biggest change comes first.
-  claim every at in 1..result.size {
-    magnitude(result[at - 1].change) >= magnitude(result[at].change)
-  }
-
-  // A slowdown comes before a speedup of the same size.
-  claim every at in 1..result.size {
-    if result[at - 1].change == -result[at].change { result[at - 1].change >= 0 }
-  }
+  // The biggest change comes first, and a slowdown before a speedup of the same size.
+  claim is_ranked(result)
 
   var rows = List<Row>()
 
@@ -97,6 +73,6 @@ pub fn rank(before: Plan, after: Plan, pairing: Pairing) -> List<Row> {
     rows.push(Row { before: at, after: none, change: -before.own[at], doubt })
   }
 
-  rows.sort_by(row => (-row.change.abs(), -row.change))
+  rows.sort_by(row => sort_key(row.change))
   rows
 }

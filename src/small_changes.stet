@@ -1,7 +1,7 @@
 // Gathers the rows that changed little into one, which takes its place in the ranking.
 import ./nanos { Elapsed, Nanos }
 import ./plan { Plan }
-import ./ranking { Row, own_time }
+import ./ranking { Row, is_ranked, may_precede, own_time, sort_key }
 
 // What several rows come to. An own time is none if none of them is in that plan.
 pub data Sum {
@@ -24,16 +24,6 @@ pub spec fn change_of(shown: ShownRow) -> Int {
 }
 
 spec fn is_small(row: Row, min_change: Int) -> Bool { -min_change < row.change < min_change }
-
-// The bigger change comes first, and a slowdown before a speedup of the same size.
-spec fn may_precede(first: Int, second: Int) -> Bool {
-  (first_size, second_size) = (max(first, -first), max(second, -second))
-  first_size > second_size or (first_size == second_size and first >= second)
-}
-
-spec fn is_ranked(rows: [Row]) -> Bool {
-  every at in 1..rows.size { may_precede(rows[at - 1].change, rows[at].change) }
-}
 
 spec fn is_sum_of(sum: Sum, rows: [Row], before: Plan, after: Plan) -> Bool {
   sum.count == rows.size
@@ -112,13 +102,11 @@ fn ranked_with(rows: [Row], sum: Sum) -> List<ShownRow> {
       and result[..at] + result[at + 1..] == rows.map(row => ShownRow.single(row))
   }
 
-  place = rows.find_where(row => outranks(sum.change, row.change)) else rows.size
+  place = rows.find_where(row => sort_key(sum.change) < sort_key(row.change)) else rows.size
   var shown = rows.map(row => ShownRow.single(row))
   shown.insert(place, :gathered(sum))
   shown
 }
-
-fn outranks(change: Nanos, other: Nanos) -> Bool { (change.abs(), change) > (other.abs(), other) }
 
 fn sum_of(rows: [Row], before: Plan, after: Plan) -> Sum {
   claim is_sum_of(result, rows, before, after)
